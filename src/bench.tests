@@ -1,0 +1,67 @@
+import ./samples { lens, rail }
+
+test "a new bench has every lens parked" {
+  expect Bench.new(rail([lens("a", 0), lens("b", 16), lens("c", 1000)])).positions == [0, 16, 1000]
+}
+
+test "two lenses can't share a name" {
+  expect Bench.new(rail([lens("a", 0), lens("b", 100), lens("a", 200)])) fails :repeated_name("a")
+}
+
+test "a lens can't park outside the travel limits" {
+  expect Bench.new(rail([lens("a", each(-1, 1001))])) fails :parked_outside_travel("a")
+}
+
+test "lenses can't park out of order, or within the clearance" {
+  lenses = [lens("a", 100), lens("b", each(0, 100, 115))]
+  expect Bench.new(rail(lenses)) fails :parked_too_close("a", "b")
+}
+
+fn three_lenses() -> Bench {
+  Bench.new(rail([lens("a", 100), lens("b", 200, 30), lens("c", 300)]))
+}
+
+test "a lens moves anywhere in the open span between its neighbours" {
+  var bench = three_lenses()
+  target = each(126, 200, 274)
+  expect bench.move(1, target) is none
+  expect bench.positions == [100, target, 300]
+}
+
+test "a move against or through a neighbour is refused, even if there's room beyond it" {
+  var bench = three_lenses()
+  expect bench.move(1, each(125, 100, 20, Int.min_value())) == :blocked_by(0)
+  expect bench.move(1, each(275, 300, 900, Int.max_value())) == :blocked_by(2)
+  expect bench.positions == [100, 200, 300]
+}
+
+test "a move through two lenses is blocked by the nearer one" {
+  var bench = three_lenses()
+  expect bench.move(0, 900) == :blocked_by(1)
+  expect bench.move(2, 0) == :blocked_by(1)
+}
+
+test "a lens can reach the travel limits, but not pass them" {
+  var bench = three_lenses()
+  expect bench.move(0, -1) == :outside_travel
+  expect bench.move(2, 1001) == :outside_travel
+  expect bench.move(0, 0) is none
+  expect bench.move(2, 1000) is none
+  expect bench.positions == [0, 200, 1000]
+}
+
+test "half of an odd width isn't rounded" {
+  var one_odd = Bench.new(rail([lens("a", 100, 11), lens("b", 200, 10)]))
+  expect one_odd.move(1, 115) == :blocked_by(0)  // a gap of 4.5
+  expect one_odd.move(1, 116) is none
+
+  var both_odd = Bench.new(rail([lens("a", 100, 11), lens("b", 200, 11)]))
+  expect both_odd.move(1, 116) == :blocked_by(0)  // a gap of exactly 5
+  expect both_odd.move(1, 117) is none
+}
+
+test "with no clearance, carriages still can't touch" {
+  var bench = Bench.new(Setup { ..rail([lens("a", 100), lens("b", 200)]), clearance_um: 0 })
+  expect bench.move(1, 110) == :blocked_by(0)
+  expect bench.move(1, 111) is none
+}

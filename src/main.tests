@@ -1,0 +1,124 @@
+// These tests run the real main on a simulated network and clock, so a wait takes no time and a
+// race can be repeated.
+import json
+import server/scenarios { checkpoint, close, run_command, send_sigterm, wait, write_bytes }
+import ./samples { lens, rail }
+
+fn telescope() -> Setup {
+  rail([lens("a", 100, focal_length_um: 300), lens("b", 200, focal_length_um: 50)])
+}
+
+const parked_reply = "ok | a=100 b=200\n"
+
+fn with_server(setup: Setup, scenario: fn()) {
+  scenarios.run(
+    main,
+    settings: ["--listen", "127.0.0.1:8090", "--bench", "bench.json"],
+    files: [("bench.json", json.encode(setup))],
+    scenario,
+  )
+}
+
+// Sends text on the named connection, which stays open, and returns what arrives within a second.
+fn send(connection: Str, text: Str) -> Text {
+  write_bytes(connection, text, 1s).bytes().utf8_lossy()
+}
+
+test "the lenses start parked" with scenarios {
+  with_server(telescope(), () => { expect send("ann", "layout\n") == parked_reply })
+}
+
+test "one student's move is seen by another" with scenarios {
+  with_server(telescope(), () => {
+    expect send("ann", "move b 300\n") == "ok | a=100 b=300\n"
+    expect send("bob", "layout\n") == "ok | a=100 b=300\n"
+  })
+}
+
+test "a refused move says why, is logged, and moves nothing" with scenarios {
+  with_server(telescope(), () => {
+    since = checkpoint()
+    expect send("ann", "move a 500\n") == "refused blocked-by b | a=100 b=200\n"
+    expect send("ann", "move b 115\n") == "refused blocked-by a | a=100 b=200\n"
+    expect send("ann", "move a -1\n") == "refused outside-travel 0 1000 | a=100 b=200\n"
+    expect send("ann", "move a 100\n") == parked_reply
+    expect since.log_lines() == [
+      `info: move refused lens="a" target_um=500 blocked_by="b"`,
+      `info: move refused lens="b" target_um=115 blocked_by="a"`,
+      `info: move refused lens="a" target_um=-1 outside_travel=0..1000`,
+    ]
+  })
+}
+
+test "a mistyped name leaves the connection open" with scenarios {
+  with_server(telescope(), () => {
+    expect send("ann", "move c 500\n") == "error unknown-lens | a=100 b=200\n"
+    expect send("ann", "layout\n") == parked_reply
+  })
+}
+
+test "a move that's cut off isn't carried out" with scenarios {
+  with_server(telescope(), () => {
+    expect send("ann", "move a 5") == ""
+    close("ann")
+    expect send("bob", "layout\n") == parked_reply
+  })
+}
+
+test "blank lines, extra spaces and CR LF are accepted" with scenarios {
+  with_server(telescope(), () => { expect send("ann", "\n \r\n  layout \r\n") == parked_reply })
+}
+
+test "a line that isn't a command closes the connection" with scenarios {
+  line = each("focus", "LAYOUT", "layout now", "move a", "move a 1.5", "move a 9223372036854775808")
+  with_server(telescope(), () => {
+    reply = write_bytes("ann", "{line}\nlayout\n", 1s)
+    expect reply.bytes() == "error bad-command\n"
+    expect reply.is_closed()
+    expect send("bob", "layout\n") == parked_reply
+  })
+}
+
+test "a line may have 256 bytes, and no more" with scenarios {
+  with_server(telescope(), () => {
+    expect send("ann", "layout".pad_end(256) + "\n") == parked_reply
+    expect send("ann", "layout".pad_end(257) + "\n") == "error line-too-long\n"
+  })
+}
+
+test "a student who thinks for an hour stays connected" with scenarios {
+  with_server(telescope(), () => {
+    expect send("ann", "layout\n") == parked_reply
+    wait(1h, jumps: 10)
+    expect send("ann", "layout\n") == parked_reply
+  })
+}
+
+test "a shutdown doesn't wait for an idle client" with scenarios {
+  with_server(telescope(), () => {
+    expect send("ann", "layout\n") == parked_reply
+    since = checkpoint()
+    send_sigterm()
+    expect since.exit_codes() == [0]
+    expect checkpoint().at - since.at < 1000
+  })
+}
+
+test "the server doesn't start with a bad bench file, and says why" with scenarios {
+  (good, bad, reason) = each(
+    (`"park_um":200`, `"park_um":115`, "lens b has to park past a"),
+    (`"park_um":200`, `"park_um":1001`, "lens b parks outside the travel limits"),
+    (`"name":"b"`, `"name":"a"`, "more than one lens is named a"),
+    (`"name":"b"`, `"name":"b=1"`, "ASCII letters"),
+    (`"focal_length_um":50`, `"focal_length_um":0`, "can't be 0"),
+    (`"width_um":10`, `"width_um":0`, "must be more than 0"),
+    (`"clearance_um":5`, `"clearance_um":-1`, "can't be negative"),
+    (`"clearance_um":5`, `"clearance_um":5,"colour":1`, "the name at column 58 isn't allowed here"),
+  )
+  text = json.encode(telescope()).replace(good, bad)
+  scenarios.run(main, autostart: false, files: [("bench.json", text)], () => {
+    result = run_command("--listen 127.0.0.1:8090 --bench bench.json")
+    expect result.exit_code == 2
+    expect result.stderr.contains(reason)
+  })
+}

@@ -1,0 +1,43 @@
+// One task owns the bench, and carries out every client's requests in the order that they arrive.
+import logging
+import server/mailbox
+import ./bench { Bench, Refusal }
+
+pub type Request = layout | move(lens: Text, target: Int)
+pub type Outcome = done | refused(Refusal) | unknown_lens
+
+// `bench` is a copy from just after the request, and all that a reply shows has to come from it.
+pub data Answer { outcome: Outcome, bench: Bench }
+
+pub shared port Requests = mailbox.Mailbox<Request, Answer>
+
+// Runs until it's canceled.
+pub fn serve(take start: Bench) {
+  var bench = start
+  mailbox.serve(Requests, request => {
+    outcome = carry_out(edit bench, request)
+    Answer { outcome, bench }
+  })
+}
+
+fn carry_out(edit bench: Bench, request: Request) -> Outcome {
+  match request {
+    :layout => :done
+    :move(name, target) => {
+      index = bench.find(name) else return :unknown_lens
+      refusal = bench.move(index, target) else return :done
+      log_refusal(bench, name, target, refusal)
+      :refused(refusal)
+    }
+  }
+}
+
+fn log_refusal(bench: Bench, name: Str, target: Int, refusal: Refusal) {
+  cause: (LogLine, LogLine) = match refusal {
+    :blocked_by(blocker) => ("blocked_by", "{bench.setup.lenses[blocker].name}")
+    :outside_travel =>
+      ("outside_travel", "{bench.setup.travel_min_um}..{bench.setup.travel_max_um}")
+  }
+
+  logging.info("move refused", [("lens", "{name}"), ("target_um", "{target}"), cause])
+}
