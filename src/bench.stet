@@ -1,6 +1,7 @@
 // Where the lenses are, and the rules for moving them. No other module can change a position.
 must not panic
 
+import ./optics { ThinLens }
 import ./setup { Name, Setup }
 
 // `positions[i]` is where `setup.lenses[i]` is.
@@ -45,6 +46,14 @@ pub fn Bench.new(take setup: Setup) -> Bench fails SetupError {
 
 // Returns the index of the lens with this name.
 pub fn Bench.find(self, name: Str) -> Size? { @setup.lenses.find_where(lens => lens.name == name) }
+
+// Returns the lenses in the order that light meets them.
+pub fn Bench.train(self) -> List<ThinLens> {
+  List.filled_by(@positions.size, i => ThinLens {
+    position: @positions[i],
+    focal_length: @setup.lenses[i].focal_length_um,
+  })
+}
 
 // `blocked_by` holds the index of the lens that's in the way.
 pub type Refusal = blocked_by(Int) | outside_travel

@@ -8,7 +8,7 @@ fn telescope() -> Setup {
   rail([lens("a", 100, focal_length_um: 300), lens("b", 200, focal_length_um: 50)])
 }
 
-const parked_reply = "ok | a=100 b=200\n"
+const parked_reply = "ok | a=100 b=200 | image 240\n"
 
 fn with_server(setup: Setup, scenario: fn()) {
   scenarios.run(
@@ -30,17 +30,24 @@ test "the lenses start parked" with scenarios {
 
 test "one student's move is seen by another" with scenarios {
   with_server(telescope(), () => {
-    expect send("ann", "move b 300\n") == "ok | a=100 b=300\n"
-    expect send("bob", "layout\n") == "ok | a=100 b=300\n"
+    expect send("ann", "move b 300\n") == "ok | a=100 b=300 | image 333\n"
+    expect send("bob", "layout\n") == "ok | a=100 b=300 | image 333\n"
+  })
+}
+
+test "a telescope's image is at infinity just while it's afocal" with scenarios {
+  with_server(telescope(), () => {
+    expect send("ann", "move b 450\n") == "ok | a=100 b=450 | image infinity\n"
+    expect send("bob", "move a 99\n") == "ok | a=99 b=450 | image 3000\n"
   })
 }
 
 test "a refused move says why, is logged, and moves nothing" with scenarios {
   with_server(telescope(), () => {
     since = checkpoint()
-    expect send("ann", "move a 500\n") == "refused blocked-by b | a=100 b=200\n"
-    expect send("ann", "move b 115\n") == "refused blocked-by a | a=100 b=200\n"
-    expect send("ann", "move a -1\n") == "refused outside-travel 0 1000 | a=100 b=200\n"
+    expect send("ann", "move a 500\n") == "refused blocked-by b | a=100 b=200 | image 240\n"
+    expect send("ann", "move b 115\n") == "refused blocked-by a | a=100 b=200 | image 240\n"
+    expect send("ann", "move a -1\n") == "refused outside-travel 0 1000 | a=100 b=200 | image 240\n"
     expect send("ann", "move a 100\n") == parked_reply
     expect since.log_lines() == [
       `info: move refused lens="a" target_um=500 blocked_by="b"`,
@@ -52,7 +59,7 @@ test "a refused move says why, is logged, and moves nothing" with scenarios {
 
 test "a mistyped name leaves the connection open" with scenarios {
   with_server(telescope(), () => {
-    expect send("ann", "move c 500\n") == "error unknown-lens | a=100 b=200\n"
+    expect send("ann", "move c 500\n") == "error unknown-lens | a=100 b=200 | image 240\n"
     expect send("ann", "layout\n") == parked_reply
   })
 }

@@ -1,5 +1,6 @@
 // The text of requests and replies, which README.md describes.
 import ./bench { Bench }
+import ./optics
 import ./owner { Answer, Request }
 
 // Returns none if the line isn't a command.
@@ -12,7 +13,7 @@ pub fn parse_request(line: [u8]) -> Request? {
 }
 
 pub fn format_reply(answer: Answer) -> Text {
-  "{format_outcome(answer)} | {format_positions(answer.bench)}"
+  "{format_outcome(answer)} | {format_positions(answer.bench)} | {format_image(answer.bench)}"
 }
 
 fn format_outcome(answer: Answer) -> Text {
@@ -29,4 +30,11 @@ fn format_outcome(answer: Answer) -> Text {
 fn format_positions(bench: Bench) -> Text {
   lenses = bench.setup.lenses
   List.filled_by(lenses.size, i => "{lenses[i].name}={bench.positions[i]}").join(" ")
+}
+
+fn format_image(bench: Bench) -> Text {
+  match optics.image_plane(bench.train()) {
+    :at(position) => "image {position}"
+    :infinity => "image infinity"
+  }
 }
