@@ -55,6 +55,9 @@ pub fn Bench.train(self) -> List<ThinLens> {
   })
 }
 
+// Parks all the lenses at once, so it's never refused, wherever they are.
+pub fn Bench.park(edit self) { @positions = @setup.lenses.map(lens => lens.park_um) }
+
 // `blocked_by` holds the index of the lens that's in the way.
 pub type Refusal = blocked_by(Int) | outside_travel
 

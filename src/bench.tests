@@ -65,3 +65,12 @@ test "with no clearance, carriages still can't touch" {
   expect bench.move(1, 110) == :blocked_by(0)
   expect bench.move(1, 111) is none
 }
+
+test "parking works even when a lens is in another's parking place" {
+  var bench = three_lenses()
+  expect bench.move(2, 900) is none
+  expect bench.move(1, 800) is none
+  expect bench.move(0, 300) is none
+  bench.park()
+  expect bench.positions == [100, 200, 300]
+}

@@ -42,6 +42,15 @@ test "a telescope's image is at infinity just while it's afocal" with scenarios 
   })
 }
 
+test "parking resets the bench for everyone" with scenarios {
+  with_server(telescope(), () => {
+    _ = send("ann", "move b 900\n")
+    expect send("ann", "move a 550\n") == "ok | a=550 b=900 | image infinity\n"
+    expect send("bob", "park\n") == parked_reply
+    expect send("ann", "layout\n") == parked_reply
+  })
+}
+
 test "a refused move says why, is logged, and moves nothing" with scenarios {
   with_server(telescope(), () => {
     since = checkpoint()
@@ -77,7 +86,15 @@ test "blank lines, extra spaces and CR LF are accepted" with scenarios {
 }
 
 test "a line that isn't a command closes the connection" with scenarios {
-  line = each("focus", "LAYOUT", "layout now", "move a", "move a 1.5", "move a 9223372036854775808")
+  line = each(
+    "focus",
+    "LAYOUT",
+    "park a",
+    "layout now",
+    "move a",
+    "move a 1.5",
+    "move a 9223372036854775808",
+  )
   with_server(telescope(), () => {
     reply = write_bytes("ann", "{line}\nlayout\n", 1s)
     expect reply.bytes() == "error bad-command\n"

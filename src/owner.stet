@@ -3,7 +3,7 @@ import logging
 import server/mailbox
 import ./bench { Bench, Refusal }
 
-pub type Request = layout | move(lens: Text, target: Int)
+pub type Request = layout | park | move(lens: Text, target: Int)
 pub type Outcome = done | refused(Refusal) | unknown_lens
 
 // `bench` is a copy from just after the request, and all that a reply shows has to come from it.
@@ -23,6 +23,10 @@ pub fn serve(take start: Bench) {
 fn carry_out(edit bench: Bench, request: Request) -> Outcome {
   match request {
     :layout => :done
+    :park => {
+      bench.park()
+      :done
+    }
     :move(name, target) => {
       index = bench.find(name) else return :unknown_lens
       refusal = bench.move(index, target) else return :done

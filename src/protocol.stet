@@ -7,6 +7,7 @@ import ./owner { Answer, Request }
 pub fn parse_request(line: [u8]) -> Request? {
   match (try line.utf8()).words().list() {
     ["layout"] => :layout
+    ["park"] => :park
     ["move", lens, target] => :move(lens, try target.to_int())
     else => none
   }
