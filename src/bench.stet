@@ -2,11 +2,50 @@
 must not panic
 
 import ./optics { ThinLens }
-import ./setup { Name, Setup }
+import ./setup { Lens, Name, Setup }
 
 // `positions[i]` is where `setup.lenses[i]` is.
 pub type Bench { pub readonly setup: Setup, pub readonly positions: List<Int> }
   where positions.size == setup.lenses.size
+  claim is_safe(@setup, @positions)
+  claim is_safe(@setup, @setup.lenses.map(lens => lens.park_um))
+  claim has_distinct_names(@setup.lenses)
+
+// Every lens is within the travel limits, and no two carriages, whether they're neighbours or not,
+// have swapped places or come within the clearance.
+pub spec fn is_safe(setup: Setup, positions: [Int]) -> Bool {
+  positions.size == setup.lenses.size and every upper in 0..positions.size {
+    setup.travel_min_um <= positions[upper] <= setup.travel_max_um and every lower in 0..upper {
+      is_clear(setup, setup.lenses[lower], positions[lower], setup.lenses[upper], positions[upper])
+    }
+  }
+}
+
+// Whether `upper`'s carriage begins more than the clearance past the end of `lower`'s. The edges
+// are in half micrometres.
+spec fn is_clear(setup: Setup, lower: Lens, lower_at: Int, upper: Lens, upper_at: Int) -> Bool {
+  (2 * lower_at + lower.width_um) + 2 * setup.clearance_um < 2 * upper_at - upper.width_um
+}
+
+spec fn has_distinct_names(lenses: [Lens]) -> Bool {
+  every i in 0..lenses.size {
+    every earlier in 0..i { lenses[earlier].name != lenses[i].name }
+  }
+}
+
+// Whether lens `index`, on its way to `target`, would go through lens `other` or come within the
+// clearance of it.
+spec fn Bench.would_hit(self, index: Int, target: Int, other: Int) -> Bool {
+  lenses = @setup.lenses
+  0 <= index < lenses.size
+    and 0 <= other < lenses.size
+    and other != index
+    and if other < index {
+      not is_clear(@setup, lenses[other], @positions[other], lenses[index], target)
+    } else {
+      not is_clear(@setup, lenses[index], target, lenses[other], @positions[other])
+    }
+}
 
 pub type SetupError =
   | repeated_name(Name)
@@ -24,7 +63,11 @@ pub SetupError is Shown {
 }
 
 // Returns a bench with every lens parked.
-pub fn Bench.new(take setup: Setup) -> Bench fails SetupError {
+pub fn Bench.new(setup: Setup) -> Bench fails SetupError {
+  spec parked = setup.lenses.map(lens => lens.park_um)
+  claim succeeds == (has_distinct_names(setup.lenses) and is_safe(setup, parked))
+  claim if succeeds { result.setup == setup and result.positions == parked }
+
   lenses = setup.lenses
   for index, lens in lenses {
     if lenses[..index].any(other => other.name == lens.name) {
@@ -45,7 +88,14 @@ pub fn Bench.new(take setup: Setup) -> Bench fails SetupError {
 }
 
 // Returns the index of the lens with this name.
-pub fn Bench.find(self, name: Str) -> Size? { @setup.lenses.find_where(lens => lens.name == name) }
+pub fn Bench.find(self, name: Str) -> Size? {
+  claim match result {
+    some(index) => index < @setup.lenses.size and @setup.lenses[index].name == name
+    none => every lens in @setup.lenses { lens.name != name }
+  }
+
+  @setup.lenses.find_where(lens => lens.name == name)
+}
 
 // Returns the lenses in the order that light meets them.
 pub fn Bench.train(self) -> List<ThinLens> {
@@ -56,7 +106,12 @@ pub fn Bench.train(self) -> List<ThinLens> {
 }
 
 // Parks all the lenses at once, so it's never refused, wherever they are.
-pub fn Bench.park(edit self) { @positions = @setup.lenses.map(lens => lens.park_um) }
+pub fn Bench.park(edit self) {
+  claim every i, lens in @setup.lenses { @positions[i] == lens.park_um }
+  claim @setup == old @setup
+
+  @positions = @setup.lenses.map(lens => lens.park_um)
+}
 
 // `blocked_by` holds the index of the lens that's in the way.
 pub type Refusal = blocked_by(Int) | outside_travel
@@ -64,6 +119,22 @@ pub type Refusal = blocked_by(Int) | outside_travel
 // Moves a lens to `target`, or returns why it can't go there.
 pub fn Bench.move(edit self, index: Int, target: Int) -> Refusal? {
   require 0 <= index < @positions.size
+
+  spec before = old self
+  spec is_blocked = any other in 0..before.positions.size { before.would_hit(index, target, other) }
+  spec is_outside = target < before.setup.travel_min_um or target > before.setup.travel_max_um
+  claim match result {
+    none => not is_blocked and not is_outside
+    some(:outside_travel) => not is_blocked and is_outside
+    some(:blocked_by(other)) =>
+      before.would_hit(index, target, other) and (other - index).abs() == 1
+  }
+
+  // Nothing changes but the one position, and that only if the move is accepted.
+  claim @setup == before.setup
+  claim every i, position in @positions {
+    position == if i == index and result is none { target } else { before.positions[i] }
+  }
 
   if @refusal(index, target) is some(refusal) { return refusal }
   @positions[index] = target

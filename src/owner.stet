@@ -21,6 +21,16 @@ pub fn serve(take start: Bench) {
 }
 
 fn carry_out(edit bench: Bench, request: Request) -> Outcome {
+  // Only parking, or a move that's reported as done, changes anything.
+  claim if request is :layout or result is not :done { bench == old bench }
+
+  // A move that's done puts the lens of that name at the target, and leaves the others alone.
+  claim if request is :move(name, target) and result is :done {
+    every i, lens in bench.setup.lenses {
+      bench.positions[i] == if lens.name == name { target } else { (old bench).positions[i] }
+    }
+  }
+
   match request {
     :layout => :done
     :park => {
