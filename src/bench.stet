@@ -99,6 +99,11 @@ pub fn Bench.find(self, name: Str) -> Size? {
 
 // Returns the lenses in the order that light meets them.
 pub fn Bench.train(self) -> List<ThinLens> {
+  claim result.size == @positions.size
+  claim every i, lens in result {
+    lens.position == @positions[i] and lens.focal_length == @setup.lenses[i].focal_length_um
+  }
+
   List.filled_by(@positions.size, i => ThinLens {
     position: @positions[i],
     focal_length: @setup.lenses[i].focal_length_um,
