@@ -21,6 +21,8 @@ pub fn serve(take start: Bench) {
 }
 
 fn carry_out(edit bench: Bench, request: Request) -> Outcome {
+  claim never panics  // A panic in the owner would end the server for everyone.
+
   // Only parking, or a move that's reported as done, changes anything.
   claim if request is :layout or result is not :done { bench == old bench }
 
