@@ -121,19 +121,23 @@ pub fn Bench.park(edit self) {
 // `blocked_by` holds the index of the lens that's in the way.
 pub type Refusal = blocked_by(Int) | outside_travel
 
+// Whether `verdict` is what the rules say about this move. None means that it's accepted.
+pub spec fn Bench.is_right_verdict(self, index: Int, target: Int, verdict: Refusal?) -> Bool {
+  is_blocked = any other in 0..@positions.size { @would_hit(index, target, other) }
+  is_outside = target < @setup.travel_min_um or target > @setup.travel_max_um
+  match verdict {
+    none => not is_blocked and not is_outside
+    some(:outside_travel) => not is_blocked and is_outside
+    some(:blocked_by(other)) => @would_hit(index, target, other) and (other - index).abs() == 1
+  }
+}
+
 // Moves a lens to `target`, or returns why it can't go there.
 pub fn Bench.move(edit self, index: Int, target: Int) -> Refusal? {
   require 0 <= index < @positions.size
 
   spec before = old self
-  spec is_blocked = any other in 0..before.positions.size { before.would_hit(index, target, other) }
-  spec is_outside = target < before.setup.travel_min_um or target > before.setup.travel_max_um
-  claim match result {
-    none => not is_blocked and not is_outside
-    some(:outside_travel) => not is_blocked and is_outside
-    some(:blocked_by(other)) =>
-      before.would_hit(index, target, other) and (other - index).abs() == 1
-  }
+  claim before.is_right_verdict(index, target, result)
 
   // Nothing changes but the one position, and that only if the move is accepted.
   claim @setup == before.setup

@@ -25,6 +25,18 @@ fn carry_out(edit bench: Bench, request: Request) -> Outcome {
 
   // Only parking, or a move that's reported as done, changes anything.
   claim if request is :layout or result is not :done { bench == old bench }
+  claim bench.setup == (old bench).setup
+
+  claim match request {
+    :layout => result is :done
+    :park => result is :done and bench.positions == bench.setup.lenses.map(lens => lens.park_um)
+    :move(name, target) => match result {
+      :unknown_lens => bench.find(name) is none
+      :done => bench.find(name) is some(index) and (old bench).is_right_verdict(index, target, none)
+      :refused(refusal) =>
+        bench.find(name) is some(index) and (old bench).is_right_verdict(index, target, refusal)
+    }
+  }
 
   // A move that's done puts the lens of that name at the target, and leaves the others alone.
   claim if request is :move(name, target) and result is :done {
