@@ -7,44 +7,59 @@ pub type Request = layout | park | move(lens: Text, target: Int)
 pub type Outcome = done | refused(Refusal) | unknown_lens
 
 // `bench` is a copy from just after the request, and all that a reply shows has to come from it.
-pub data Answer { outcome: Outcome, bench: Bench }
+// No other module can make or change an Answer.
+pub type Answer { pub readonly outcome: Outcome, pub readonly bench: Bench }
+  claim if @outcome is :refused(:blocked_by(blocker)) { 0 <= blocker < @bench.positions.size }
 
 pub shared port Requests = mailbox.Mailbox<Request, Answer>
 
 // Runs until it's canceled.
 pub fn serve(take start: Bench) {
+  // The requests take turns: each finds the bench that the previous answer showed.
+  claim before answer(found, _) {
+    if answer called {
+      last answer returned previous and found == previous.bench
+    } else {
+      found == start
+    }
+  }
+
   var bench = start
   mailbox.serve(Requests, request => {
-    outcome = carry_out(edit bench, request)
-    Answer { outcome, bench }
+    claim never panics  // A panic in the owner would end the server for everyone.
+    claim is_right_answer(old bench, request, result) and result.bench == bench
+
+    answer(edit bench, request)
   })
 }
 
+// Whether `answer` has the outcome and the bench that `request` leads to, starting from `before`.
+spec fn is_right_answer(before: Bench, request: Request, answer: Answer) -> Bool {
+  after = answer.bench
+  lenses = before.setup.lenses
+  after.setup == before.setup and match request {
+    :layout => answer.outcome is :done and after == before
+    :park => answer.outcome is :done and after.positions == lenses.map(lens => lens.park_um)
+    :move(name, target) => match answer.outcome {
+      :unknown_lens => before.find(name) is none and after == before
+      :refused(refusal) => before.find(name) is some(index)
+        and before.is_right_verdict(index, target, refusal)
+        and after == before
+      :done => before.find(name) is some(index)
+        and before.is_right_verdict(index, target, none)
+        and every i, lens in lenses {
+          after.positions[i] == if lens.name == name { target } else { before.positions[i] }
+        }
+    }
+  }
+}
+
+fn answer(edit bench: Bench, request: Request) -> Answer {
+  outcome = carry_out(edit bench, request)
+  Answer { outcome, bench }
+}
+
 fn carry_out(edit bench: Bench, request: Request) -> Outcome {
-  claim never panics  // A panic in the owner would end the server for everyone.
-
-  // Only parking, or a move that's reported as done, changes anything.
-  claim if request is :layout or result is not :done { bench == old bench }
-  claim bench.setup == (old bench).setup
-
-  claim match request {
-    :layout => result is :done
-    :park => result is :done and bench.positions == bench.setup.lenses.map(lens => lens.park_um)
-    :move(name, target) => match result {
-      :unknown_lens => bench.find(name) is none
-      :done => bench.find(name) is some(index) and (old bench).is_right_verdict(index, target, none)
-      :refused(refusal) =>
-        bench.find(name) is some(index) and (old bench).is_right_verdict(index, target, refusal)
-    }
-  }
-
-  // A move that's done puts the lens of that name at the target, and leaves the others alone.
-  claim if request is :move(name, target) and result is :done {
-    every i, lens in bench.setup.lenses {
-      bench.positions[i] == if lens.name == name { target } else { (old bench).positions[i] }
-    }
-  }
-
   match request {
     :layout => :done
     :park => {
