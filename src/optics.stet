@@ -11,11 +11,9 @@ pub type ImagePlane = at(Integer) | infinity
 // Returns where parallel light comes to a focus, or seems to come from, once it has passed through
 // all of `train` in order.
 pub fn image_plane(train: [ThinLens]) -> ImagePlane {
-  spec exact = exact_image(train)
   claim match result {
-    :infinity => exact.bottom == 0
-    :at(position) => exact.bottom != 0
-      and 2 * (position.value() * exact.bottom - exact.top).abs() <= exact.bottom.abs()
+    :infinity => is_afocal(train)
+    :at(position) => has_image_at(train, position.value())
   }
 
   var ray = Ray { intercept: Integer.from_int(1), slope: Integer.from_int(0) }
@@ -42,6 +40,18 @@ fn Ray.refracted_by(self, lens: ThinLens) -> Ray {
     intercept: @intercept.mul_int(lens.focal_length).add(height.mul_int(lens.position)),
     slope: @slope.mul_int(lens.focal_length).sub(height),
   }
+}
+
+pub spec fn is_afocal(train: [ThinLens]) -> Bool { exact_image(train).bottom == 0 }
+
+// Whether `position` is the nearest micrometre to the image, or the even one of two that are as
+// near.
+pub spec fn has_image_at(train: [ThinLens], position: Int) -> Bool {
+  exact = exact_image(train)
+  twice_error = 2 * (position * exact.bottom - exact.top).abs()  // times exact.bottom
+  exact.bottom != 0
+    and (twice_error < exact.bottom.abs()
+      or (twice_error == exact.bottom.abs() and position % 2 == 0))
 }
 
 // The position `top / bottom`, which is at infinity if `bottom` is 0.

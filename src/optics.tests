@@ -27,6 +27,20 @@ test "the image plane is rounded to the nearest micrometre, and a tie to the eve
   expect image_of([(0, 17), (10, 7)]) == "14"   // 13.5
 }
 
+test "an image plane below zero is rounded in the same way" {
+  expect image_of([(-30, 20), (-20, 20)]) == "-13"  // -13.33
+  expect image_of([(-30, 20), (-20, 5)]) == "-17"   // -16.67
+  expect image_of([(-30, 15), (-20, 5)]) == "-18"   // -17.5
+  expect image_of([(-30, 17), (-20, 7)]) == "-16"   // -16.5
+  expect image_of([(-13, 15), (-3, 5)]) == "0"      // -0.5
+}
+
+test "a diverging train's virtual image is rounded in the same way" {
+  expect image_of([(0, -3), (2, -5)]) == "0"   // -0.5
+  expect image_of([(0, -5), (2, -7)]) == "-2"  // -1.5
+  expect image_of([(0, -7), (2, -9)]) == "-2"  // -2.5
+}
+
 test "Kepler's and Galileo's telescopes are afocal" {
   expect image_of([(100_000, 300_000), (450_000, 50_000)]) == "infinity"
   expect image_of([(100_000, 300_000), (350_000, -50_000)]) == "infinity"
