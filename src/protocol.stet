@@ -14,10 +14,16 @@ pub fn parse_request(line: [u8]) -> Request? {
 }
 
 pub fn format_reply(answer: Answer) -> Text {
-  "{format_outcome(answer)} | {format_positions(answer.bench)} | {format_image(answer.bench)}"
+  claim never panics except ["deep recursion"]  // That is in dividing and printing a big number.
+  claim is_reply_for(answer, result)
+  claim not result.has('\n')  // A second line would be taken for the reply to the next command.
+
+  "{format_outcome(answer)} | {format_positions(answer.bench)} | image {format_image(answer.bench)}"
 }
 
 fn format_outcome(answer: Answer) -> Text {
+  claim result == outcome_words(answer)
+
   setup = answer.bench.setup
   match answer.outcome {
     :done => "ok"
@@ -29,13 +35,51 @@ fn format_outcome(answer: Answer) -> Text {
 }
 
 fn format_positions(bench: Bench) -> Text {
+  claim result == position_words(bench).join(" ")
+
   lenses = bench.setup.lenses
   List.filled_by(lenses.size, i => "{lenses[i].name}={bench.positions[i]}").join(" ")
 }
 
 fn format_image(bench: Bench) -> Text {
+  claim is_image_word(bench, result)
+
   match optics.image_plane(bench.train()) {
-    :at(position) => "image {position}"
-    :infinity => "image infinity"
+    :at(position) => "{position}"
+    :infinity => "infinity"
+  }
+}
+
+// Whether `reply` gives the answer's outcome, the position of each lens on the answer's bench, and
+// the image plane for those same positions.
+pub spec fn is_reply_for(answer: Answer, reply: [u8]) -> Bool {
+  bench = answer.bench
+  start = outcome_words(answer) + " | " + position_words(bench).join(" ") + " | image "
+  reply.starts_with(start) and is_image_word(bench, reply[start.size..])
+}
+
+spec fn outcome_words(answer: Answer) -> [u8] {
+  setup = answer.bench.setup
+  match answer.outcome {
+    :done => "ok"
+    :refused(:blocked_by(blocker)) => "refused blocked-by " + setup.lenses[blocker].name
+    :refused(:outside_travel) => "refused outside-travel "
+      + signed_decimal(setup.travel_min_um)
+      + " "
+      + signed_decimal(setup.travel_max_um)
+    :unknown_lens => "error unknown-lens"
+  }
+}
+
+spec fn position_words(bench: Bench) -> [[u8]] {
+  range_list(0, bench.positions.size)
+    .map(i => bench.setup.lenses[i].name + "=" + signed_decimal(bench.positions[i]))
+}
+
+spec fn is_image_word(bench: Bench, word: [u8]) -> Bool {
+  if optics.is_afocal(bench.train()) {
+    word == "infinity"
+  } else {
+    parsed_int(word) is some(position) and optics.has_image_at(bench.train(), position)
   }
 }
