@@ -103,6 +103,14 @@ test "a line that isn't a command closes the connection" with scenarios {
   })
 }
 
+test "a line that isn't UTF-8 isn't a command" with scenarios {
+  with_server(telescope(), () => {
+    reply = write_bytes("ann", concat(["move ", [0xff], " 5\n"]), 1s)
+    expect reply.bytes() == "error bad-command\n"
+    expect reply.is_closed()
+  })
+}
+
 test "a line may have 256 bytes, and no more" with scenarios {
   with_server(telescope(), () => {
     expect send("ann", "layout".pad_end(256) + "\n") == parked_reply

@@ -5,11 +5,28 @@ import ./owner { Answer, Request }
 
 // Returns none if the line isn't a command.
 pub fn parse_request(line: [u8]) -> Request? {
+  claim never panics
+  claim match result {
+    some(request) => is_line_for(request, line)
+    none => every request: Request { not is_line_for(request, line) }
+  }
+
   match (try line.utf8()).words().list() {
     ["layout"] => :layout
     ["park"] => :park
     ["move", lens, target] => :move(lens, try target.to_int())
     else => none
+  }
+}
+
+// Whether `line` is a way to write `request`.
+pub spec fn is_line_for(request: Request, line: [u8]) -> Bool {
+  words = line.word_list()
+  is_utf8(line) and match request {
+    :layout => words.size == 1 and words[0] == "layout"
+    :park => words.size == 1 and words[0] == "park"
+    :move(lens, target) =>
+      words.size == 3 and words[0] == "move" and words[1] == lens and parsed_int(words[2]) == target
   }
 }
 
