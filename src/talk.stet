@@ -1,9 +1,9 @@
 // Handles one connection: it reads each request, passes it to the bench's owner, and sends the
 // reply.
 import net
-import server/listener
+import server/listener { Connection }
 import server/mailbox
-import ./owner { Requests }
+import ./owner { Answer, Request, Requests }
 import ./protocol
 
 const max_line_size = 256
@@ -18,7 +18,33 @@ pub const options: listener.Options = listener.Options {
   memory_per_connection: 128 << 10,
 }
 
-pub fn handle_connection(edit connection: listener.Connection) {
+pub fn handle_connection(edit connection: Connection) {
+  // Each line that isn't blank is carried out once, and gets one reply, before the next is read.
+  claim before Connection.read_line {
+    mailbox.call.calls.size == lines_read() and Connection.send.calls.size == lines_read()
+  }
+
+  // The owner is only asked for what the latest line says.
+  claim before mailbox.call<Request, Answer>(_, request, _) {
+    mailbox.call.calls.size == lines_read() - 1
+      and last Connection.read_line returned line
+      and protocol.is_line_for(request, line)
+  }
+
+  // All that's sent is the reply for the owner's answer to that line, or the refusal of a bad one.
+  claim before Connection.send(_, bytes) {
+    if bytes == "error bad-command\n" {
+      is_last_line_bad()
+    } else {
+      mailbox.call.calls.size == lines_read()
+        and last mailbox.call<Request, Answer> returned answer
+        and bytes.ends_with("\n")
+        and protocol.is_reply_for(answer, bytes[..bytes.size - 1])
+    }
+  }
+
+  claim never uses network except [Connection.read_line, Connection.send, Connection.mark_idle]
+
   loop {
     connection.mark_idle()  // A shutdown doesn't wait for a connection that is between requests.
     line = connection.read_line(max_line_size)
@@ -31,6 +57,16 @@ pub fn handle_connection(edit connection: listener.Connection) {
     answer = mailbox.call(Requests, request) catch _ { fail listener.EndReason.aborted }
     connection.send("{protocol.format_reply(answer)}\n")
   }
+}
+
+// How many lines have been read so far, apart from blank ones.
+spec fn lines_read() -> Int {
+  Connection.read_line.calls.count(call => call.result is some(line) and not line.trim().is_empty())
+}
+
+spec fn is_last_line_bad() -> Bool {
+  last Connection.read_line returned line
+    and every request: Request { not protocol.is_line_for(request, line) }
 }
 
 // The listener calls this whenever a connection ends, unless handle_connection returned normally.
