@@ -118,11 +118,66 @@ test "a line may have 256 bytes, and no more" with scenarios {
   })
 }
 
+test "a line that's too long closes the connection after the earlier replies, and moves nothing"
+    with scenarios {
+  with_server(telescope(), () => {
+    reply = write_bytes("ann", "layout\n{"move b 300".pad_end(257)}\nmove b 400\n", 1s)
+    expect reply.bytes() == "{parked_reply}error line-too-long\n"
+    expect reply.is_closed()
+    expect send("bob", "layout\n") == parked_reply
+  })
+}
+
 test "a student who thinks for an hour stays connected" with scenarios {
   with_server(telescope(), () => {
     expect send("ann", "layout\n") == parked_reply
     wait(1h, jumps: 10)
     expect send("ann", "layout\n") == parked_reply
+  })
+}
+
+// Whether the server has closed the connection, without sending anything more on it.
+fn is_closed_silently(connection: Str) -> Bool {
+  reply = write_bytes(connection, "", 100ms)
+  reply.bytes().is_empty() and reply.is_closed()
+}
+
+test "a connection is closed after four silent hours, counted from its last command"
+    with scenarios {
+  with_server(telescope(), () => {
+    expect send("ann", "layout\n") == parked_reply
+    wait(4h - 5s, jumps: 10)
+    expect send("ann", "move b 300\n") == "ok | a=100 b=300 | image 333\n"
+    wait(4h - 5s, jumps: 10)
+    expect not is_closed_silently("ann")
+    wait(10s)
+    expect is_closed_silently("ann")
+    expect send("bob", "layout\n") == "ok | a=100 b=300 | image 333\n"
+  })
+}
+
+test "a line may pause for just under a minute, more than once" with scenarios {
+  with_server(telescope(), () => {
+    for part in ["move", " b 3"] {
+      expect send("ann", part) == ""
+      wait(57s)
+    }
+
+    expect send("ann", "00\n") == "ok | a=100 b=300 | image 333\n"
+  })
+}
+
+test "a minute's silence partway through a line closes the connection, and moves nothing"
+    with scenarios {
+  // The unfinished line comes first, or in the same packet as a command or a blank line.
+  (earlier, reply) = each(("", ""), ("layout\n", parked_reply), ("\n", ""))
+  with_server(telescope(), () => {
+    expect send("ann", "{earlier}move b 300") == reply
+    wait(57s)
+    expect not is_closed_silently("ann")
+    wait(5s)
+    expect is_closed_silently("ann")
+    expect send("bob", "layout\n") == parked_reply
   })
 }
 
