@@ -10,11 +10,13 @@ fn telescope() -> Setup {
 
 const parked_reply = "ok | a=100 b=200 | image 240\n"
 
-fn with_server(setup: Setup, scenario: fn()) {
+fn with_server(setup: Setup, scenario: fn()) { with_bench_file(json.encode(setup), scenario) }
+
+fn with_bench_file(text: Str, scenario: fn()) {
   scenarios.run(
     main,
     settings: ["--listen", "127.0.0.1:8090", "--bench", "bench.json"],
-    files: [("bench.json", json.encode(setup))],
+    files: [("bench.json", text)],
     scenario,
   )
 }
@@ -26,6 +28,21 @@ fn send(connection: Str, text: Str) -> Text {
 
 test "the lenses start parked" with scenarios {
   with_server(telescope(), () => { expect send("ann", "layout\n") == parked_reply })
+}
+
+const sample_bench_file: [u8] = embed "../bench.json"
+
+test "the sample bench gives the replies that README.md shows" with scenarios {
+  with_bench_file(sample_bench_file.utf8_lossy(), () => {
+    parked = "objective=100000 eyepiece=200000 | image 240000\n"
+    afocal = "objective=100000 eyepiece=450000 | image infinity\n"
+    expect send("ann", "layout\n") == "ok | {parked}"
+    expect send("ann", "move eyepiece 450000\n") == "ok | {afocal}"
+    expect send("ann", "move objective 500000\n") == "refused blocked-by eyepiece | {afocal}"
+    expect send("ann", "move objective -1\n") == "refused outside-travel 0 2000000 | {afocal}"
+    expect send("ann", "move mirror 0\n") == "error unknown-lens | {afocal}"
+    expect send("ann", "park\n") == "ok | {parked}"
+  })
 }
 
 test "one student's move is seen by another" with scenarios {
@@ -63,6 +80,25 @@ test "a refused move says why, is logged, and moves nothing" with scenarios {
       `info: move refused lens="b" target_um=115 blocked_by="a"`,
       `info: move refused lens="a" target_um=-1 outside_travel=0..1000`,
     ]
+  })
+}
+
+test "a rail may lie wholly below zero" with scenarios {
+  lenses = [lens("a", -900, focal_length_um: 150), lens("b", -805, focal_length_um: 55)]
+  with_server(Setup { ..rail(lenses), travel_min_um: -1000, travel_max_um: -100 }, () => {
+    parked = "a=-900 b=-805 | image -778\n"  // -777.5
+    expect send("ann", "layout\n") == "ok | {parked}"
+    for command in ["move a -1001", "move b -99", "move b 0", "move b 100"] {
+      expect send("ann", "{command}\n") == "refused outside-travel -1000 -100 | {parked}"
+    }
+
+    expect send("ann", "move a -820\n") == "refused blocked-by b | {parked}"
+    expect send("ann", "move b -885\n") == "refused blocked-by a | {parked}"
+    expect send("ann", "move b -884\n") == "ok | a=-900 b=-884 | image -845\n"
+    expect send("ann", "move b -695\n") == "ok | a=-900 b=-695 | image infinity\n"
+    expect send("ann", "move a -1000\n") == "ok | a=-1000 b=-695 | image -610\n"
+    expect send("ann", "move b -100\n") == "ok | a=-1000 b=-100 | image -41\n"
+    expect send("ann", "park\n") == "ok | {parked}"
   })
 }
 
@@ -191,6 +227,14 @@ test "a shutdown doesn't wait for an idle client" with scenarios {
   })
 }
 
+fn expect_refusal_to_start(bench_file: Str, reason: Str) {
+  scenarios.run(main, autostart: false, files: [("bench.json", bench_file)], () => {
+    result = run_command("--listen 127.0.0.1:8090 --bench bench.json")
+    expect result.exit_code == 2
+    expect result.stderr.contains(reason)
+  })
+}
+
 test "the server doesn't start with a bad bench file, and says why" with scenarios {
   (good, bad, reason) = each(
     (`"park_um":200`, `"park_um":115`, "lens b has to park past a"),
@@ -200,12 +244,50 @@ test "the server doesn't start with a bad bench file, and says why" with scenari
     (`"focal_length_um":50`, `"focal_length_um":0`, "can't be 0"),
     (`"width_um":10`, `"width_um":0`, "must be more than 0"),
     (`"clearance_um":5`, `"clearance_um":-1`, "can't be negative"),
+    (`"clearance_um":5,`, "", "clearance_um is needed"),
+    (`"park_um":200`, `"park_um":200.5`, "park_um must be a whole number"),
+    (`"travel_min_um":0`, `"travel_min_um":1001`, "lens a parks outside the travel limits"),
     (`"clearance_um":5`, `"clearance_um":5,"colour":1`, "the name at column 58 isn't allowed here"),
   )
-  text = json.encode(telescope()).replace(good, bad)
-  scenarios.run(main, autostart: false, files: [("bench.json", text)], () => {
-    result = run_command("--listen 127.0.0.1:8090 --bench bench.json")
-    expect result.exit_code == 2
-    expect result.stderr.contains(reason)
+  expect_refusal_to_start(json.encode(telescope()).replace(good, bad), reason)
+}
+
+// The text is written by hand, since a Setup can't hold too many lenses or a bad name.
+fn bench_file_with(names: [Text]) -> Text {
+  lenses = List.filled_by(names.size, i => {
+    "\{\"name\":\"{names[i]}\",\"focal_length_um\":5,\"width_um\":1,\"park_um\":{10 * i}}"
   })
+
+  "\{\"travel_min_um\":0,\"travel_max_um\":1000,\"clearance_um\":0,\"lenses\":[{lenses.join(",")}]}"
+}
+
+fn numbered_names(count: Size) -> List<Text> { List.filled_by(count, i => "lens{i}") }
+
+test "a bench may have 1 lens, or 100" with scenarios {
+  (count, ending) = each((1, "ok | lens0=0 | image 5\n"), (100, " lens99=990 | image infinity\n"))
+  with_bench_file(bench_file_with(numbered_names(count)), () => {
+    reply = send("ann", "layout\n")
+    expect reply.count("=") == count
+    expect reply.ends_with(ending)
+  })
+}
+
+test "a bench can't have 0 lenses, or 101" with scenarios {
+  expect_refusal_to_start(
+    bench_file_with(numbered_names(each(0, 101))),
+    "must have 1 to 100 lenses",
+  )
+}
+
+test "a name may have 32 letters, digits, hyphens and underscores" with scenarios {
+  name = "Az09-_".pad_end(32, 'x')
+  with_bench_file(bench_file_with([name]), () => {
+    expect send("ann", "move {name} 7\n") == "ok | {name}=7 | image 12\n"
+  })
+}
+
+test "a name can't be empty, have 33 bytes, or hold a separator or a letter that isn't ASCII"
+    with scenarios {
+  name: Text = each("", "x".repeat(33), "a b", "a|b", `a\nb`, "é")
+  expect_refusal_to_start(bench_file_with([name]), "must be 1 to 32 ASCII letters")
 }
