@@ -1,0 +1,95 @@
+#!/usr/bin/env python3
+"""Fills the built server with students, which a low limit on open files makes quick."""
+import json
+import os
+import resource
+import select
+import socket
+import subprocess
+import time
+from contextlib import contextmanager
+
+PORT = int(os.environ["PORT"])
+COMMAND = [os.environ["PROGRAM"], "--listen", f"127.0.0.1:{PORT}", "--bench", "bench.json"]
+MAX_FILES = 64
+PARKED = b"ok | a=100 | image 150\n"
+FULL = b"error server-full\n"
+
+
+@contextmanager
+def small_server():
+    def limit_files():
+        resource.setrlimit(resource.RLIMIT_NOFILE, (MAX_FILES, MAX_FILES))
+
+    server = subprocess.Popen(COMMAND, stdout=subprocess.PIPE, text=True, preexec_fn=limit_files)
+    try:
+        assert server.stdout.readline() == f"listening on 127.0.0.1:{PORT}\n"
+        yield
+    finally:
+        server.kill()
+        server.wait()
+
+
+class Student:
+    def __init__(self):
+        self.socket = socket.create_connection(("127.0.0.1", PORT), timeout=30)
+        self.replies = self.socket.makefile("rb")
+
+    def ask(self, text):
+        self.socket.sendall(text)
+        return self.replies.readline()
+
+
+def fill():
+    """Returns the students who got in before the first one was turned away."""
+    students = []
+    for _ in range(MAX_FILES):
+        student = Student()
+        reply = student.ask(b"layout\n")
+        if reply == FULL:
+            assert len(students) >= MAX_FILES // 2, len(students)
+            return students
+        assert reply == PARKED, reply
+        students.append(student)
+    raise AssertionError("nobody was turned away")
+
+
+def check_turned_away(students):
+    """A newcomer is told why, moves nothing, and disturbs nobody who's at work."""
+    newcomer = Student()
+    assert newcomer.ask(b"move a 500\n") == FULL
+    assert newcomer.replies.read() == b""
+    for student in students:
+        assert student.ask(b"layout\n") == PARKED
+
+
+def check_place_is_given_up(students, goodbye):
+    """Once everyone has gone quiet, a newcomer takes the place of just one of them."""
+    time.sleep(7)  # The listener lets a student be silent for 5 s.
+    assert Student().ask(b"layout\n") == PARKED
+    ended, _, _ = select.select([student.socket for student in students], [], [], 30)
+    [evicted] = [student for student in students if student.socket in ended]
+    assert evicted.replies.read() == goodbye
+
+
+def check_port_in_use():
+    """A second server would be a second bench, so it mustn't share the first one's address."""
+    assert subprocess.run(COMMAND, capture_output=True, timeout=30).returncode == 1
+
+
+with open("bench.json", "w") as file:
+    lens = {"name": "a", "focal_length_um": 50, "width_um": 10, "park_um": 100}
+    json.dump({"travel_min_um": 0, "travel_max_um": 999, "clearance_um": 5, "lenses": [lens]}, file)
+
+with small_server():
+    students = fill()
+    check_turned_away(students)
+    check_place_is_given_up(students, goodbye=b"")
+    check_port_in_use()
+
+# A student who's partway through a line is told why, and that line isn't carried out.
+with small_server():
+    students = fill()
+    for student in students:
+        student.socket.sendall(b"move a 500")
+    check_place_is_given_up(students, goodbye=FULL)
