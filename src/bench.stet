@@ -139,6 +139,9 @@ pub fn Bench.move(edit self, index: Int, target: Int) -> Refusal? {
   spec before = old self
   claim before.is_right_verdict(index, target, result)
 
+  // No student is kept from a layout that's safe, whatever `is_right_verdict` says.
+  claim (result is none) == is_safe(@setup, before.positions.with_item_at(index, target))
+
   // Nothing changes but the one position, and that only if the move is accepted.
   claim @setup == before.setup
   claim every i, position in @positions {
