@@ -3,7 +3,7 @@
 import concurrency_check { Call, Timing }
 import sim
 import tasks
-import server/scenarios { close, write_bytes }
+import server/scenarios { checkpoint, close, send_sigterm, wait, write_bytes }
 import ./main
 
 const bench_file = """
@@ -128,6 +128,39 @@ test "the replies still fit a serial order when students hang up without waiting
     calls = simulate(only: [], () => run_students([0s, 5s, 5s, 5s]))
     expect concurrency_check.find_violation(parked, calls, fits) is none
   })
+}
+
+test "the replies still fit a serial order when the server is stopped mid-session" with scenarios {
+  with_server(() => {
+    since = checkpoint()
+    (calls, _) = simulate(
+      only: [],
+      () => tasks.all(
+        () => run_students([5s]),
+        () => {
+          wait(sim.one_of([150ms, 200ms, 300ms]))
+          send_sigterm()
+        },
+      ),
+    )
+    expect since.exit_codes() == [0]
+    expect calls.any(call => call.result is not none) and calls.any(call => call.result is none)
+    expect concurrency_check.find_violation(parked, calls, fits) is none
+  })
+}
+
+test "commands that are sent without waiting get their replies in order, wherever the text is split"
+    with scenarios {
+  with_server(() => simulate(only: [], () => {
+    commands = List.filled_by(12, _ => any_command())
+    var positions = parked, due = ""
+    for command in commands { due.add(model_reply(edit positions, command)) }
+
+    text = commands.map(command => command.line()).join("")
+    split = Sim.below(text.size)
+    first = write_bytes("student", text[..split], 1s).bytes()
+    expect first + write_bytes("student", text[split..], 1s).bytes() == due
+  }))
 }
 
 test "of two students who race for the same place, exactly one gets it" with scenarios {
