@@ -147,6 +147,14 @@ test "a line that isn't UTF-8 isn't a command" with scenarios {
   })
 }
 
+test "a web page can't move a lens by posting to the server" with scenarios {
+  with_server(telescope(), () => {
+    reply = write_bytes("browser", "POST / HTTP/1.1\r\nHost: lab\r\n\r\nmove b 300\n", 1s)
+    expect reply.bytes().is_empty() and reply.is_closed()
+    expect send("bob", "layout\n") == parked_reply
+  })
+}
+
 test "a line may have 256 bytes, and no more" with scenarios {
   with_server(telescope(), () => {
     expect send("ann", "layout".pad_end(256) + "\n") == parked_reply
