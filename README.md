@@ -58,14 +58,23 @@ Proved, for every bench and every target:
 - Lenses keep their order, stay within the travel limits, and have more than the clearance between their carriages. A setup is accepted exactly when its parked layout is like that and its names differ.
 - A move is refused exactly when it would hit another carriage or leave the limits. If it would hit one, the refusal picks out the neighbour that's in the way.
 - A refused move changes nothing, and an accepted one puts the named lens at its target and moves no other. Parking puts each lens at its parking place.
-- The image plane is the thin lens equation's, to within half a micrometre, and is infinity exactly when the train is afocal.
-- Carrying out a request on the bench can't panic.
+- The image plane is the thin lens equation's, rounded to the nearest micrometre with a tie going to the even one, and is infinity exactly when the train is afocal.
+- A line is read as the command that it spells, and is a bad command only if it spells none.
+- The task that holds the bench takes requests in turn. Each starts from the bench that the previous answer showed, and its answer holds the bench from just after it.
+- A reply is one line. It has its answer's outcome, with the name of the lens that the refusal picked out, then every lens's position, and then the image plane for those same positions.
+- A connection passes each command on once, and sends the reply for the answer that comes back before it reads another line.
+- Parsing a command, carrying it out and wording its reply can't panic. That leaves out running out of memory, running out of stack in the big-number library, and a panic in whatever writes the log.
+
+The proofs stop at Stet's libraries: the listener, which moves a connection's bytes and may end it at any point, and the mailbox, which takes a request to the bench's task and brings its answer back. They take the big-number library's own claims as given.
+
+Checked at run time, as the server starts: the limits on the number of lenses, and on each name, focal length, width and clearance.
 
 Only tested:
-- That replies fit a serial order. Four simulated students act at once, and some hang up early, while their replies are checked against an independent model.
-- Reading the bench file, parsing commands and wording replies, which includes taking a reply's positions and image from the same moment.
-- The log, shutting down, and the largest bench under a hundred clients and a flood (test/largest.py, which needs Python 3).
+- That the whole server's replies fit a serial order, which also needs the mailbox, and main's starting just one bench. Four simulated students act at once, while some hang up early or the server shuts down, and their replies are checked against an independent model.
+- Reading the bench file, and refusing one that's wrong or past those limits.
+- When a connection is closed, and what it's told: the four hours, the minute, a line that's too long, and a full server (test/full.py).
+- The log, shutting down, and the largest bench under a hundred clients and a flood (test/largest.py). Both scripts need Python 3.
 
 ## The code
 
-In src/, setup.stet is the bench file, bench.stet has the rules for moving, and optics.stet traces the ray. owner.stet is the one task that holds the bench, talk.stet serves a connection, and protocol.stet has the text. [NOTES.md](NOTES.md) lists the rules, and the open questions about the spec.
+In src/, setup.stet is the bench file, bench.stet has the rules for moving, and optics.stet traces the ray. owner.stet is the one task that holds the bench, talk.stet serves a connection, and protocol.stet has the text. proofs/ holds what the prover saved from its longer searches. [NOTES.md](NOTES.md) lists the rules, and the open questions about the spec.
