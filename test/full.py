@@ -1,5 +1,8 @@
 #!/usr/bin/env python3
-"""Fills the built server with students, which a low limit on open files makes quick."""
+"""Fills the built server with students, which a low limit on open files makes quick.
+
+Each machine in the lab is played by a loopback address of its own, which needs Linux.
+"""
 import json
 import os
 import resource
@@ -31,8 +34,8 @@ def small_server():
 
 
 class Student:
-    def __init__(self):
-        self.socket = socket.create_connection(("127.0.0.1", PORT), timeout=30)
+    def __init__(self, machine="127.0.0.1"):
+        self.socket = socket.create_connection(("127.0.0.1", PORT), 30, source_address=(machine, 0))
         self.replies = self.socket.makefile("rb")
 
     def ask(self, text):
@@ -72,6 +75,18 @@ def check_place_is_given_up(students, goodbye):
     assert evicted.replies.read() == goodbye
 
 
+def check_one_machine_displaces_nobody():
+    """Students who are thinking keep their places, however often another machine connects."""
+    students = [Student(f"127.0.1.{i + 1}") for i in range(4)]
+    for student in students:
+        assert student.ask(b"layout\n") == PARKED
+    time.sleep(7)
+    hoard = [Student("127.0.2.1") for _ in range(MAX_FILES)]
+    time.sleep(1)
+    for student in students:
+        assert student.ask(b"layout\n") == PARKED, "a student lost their place"
+
+
 def check_port_in_use():
     """A second server would be a second bench, so it mustn't share the first one's address."""
     assert subprocess.run(COMMAND, capture_output=True, timeout=30).returncode == 1
@@ -93,3 +108,6 @@ with small_server():
     for student in students:
         student.socket.sendall(b"move a 500")
     check_place_is_given_up(students, goodbye=FULL)
+
+with small_server():
+    check_one_machine_displaces_nobody()
