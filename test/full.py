@@ -10,13 +10,18 @@ import select
 import socket
 import subprocess
 import time
-from contextlib import contextmanager
+from contextlib import closing, contextmanager, suppress
+from itertools import cycle, islice
 
 PORT = int(os.environ["PORT"])
 COMMAND = [os.environ["PROGRAM"], "--listen", f"127.0.0.1:{PORT}", "--bench", "bench.json"]
 MAX_FILES = 64
+MACHINES = cycle(f"127.0.1.{i}" for i in range(1, 255))
 PARKED = b"ok | a=100 | image 150\n"
 FULL = b"error server-full\n"
+
+# What a connection may send before it's left open, with none of its replies read.
+HABITS = [b"", b"\n", b"move a", b"layout\n", b"layout\nmove a", b"layout\n" * 5000, b"junk\n"]
 
 
 @contextmanager
@@ -34,13 +39,20 @@ def small_server():
 
 
 class Student:
-    def __init__(self, machine="127.0.0.1"):
-        self.socket = socket.create_connection(("127.0.0.1", PORT), 30, source_address=(machine, 0))
+    """Sits at a machine of their own, unless one is given."""
+
+    def __init__(self, machine=None):
+        source = (machine or next(MACHINES), 0)
+        self.socket = socket.create_connection(("127.0.0.1", PORT), 30, source_address=source)
         self.replies = self.socket.makefile("rb")
 
     def ask(self, text):
         self.socket.sendall(text)
         return self.replies.readline()
+
+    def close(self):
+        self.replies.close()
+        self.socket.close()
 
 
 def fill():
@@ -75,15 +87,35 @@ def check_place_is_given_up(students, goodbye):
     assert evicted.replies.read() == goodbye
 
 
-def check_one_machine_displaces_nobody():
-    """Students who are thinking keep their places, however often another machine connects."""
-    students = [Student(f"127.0.1.{i + 1}") for i in range(4)]
-    for student in students:
-        assert student.ask(b"layout\n") == PARKED
+def hoard_places(habits):
+    """Opens more connections from one machine than the server has room for."""
+    hoard = []
+    for habit in islice(cycle(habits), MAX_FILES):
+        hoard.append(Student("127.0.2.1"))
+        with suppress(ConnectionError):  # It may have been turned away already.
+            hoard[-1].socket.sendall(habit)
+        time.sleep(0.005)
+    return hoard
+
+
+def check_one_machine_harms_no_other():
+    """Whatever a machine does with its connections, others' students keep their places or get in."""
+    # Each has sent the first part, and still has to send the second.
+    halves = [(b"", b"layout\n"), (b"layout\n", b""), (b"lay", b"out\n")] * 2
+    students = [Student() for _ in halves]
+    for student, (sent, _) in zip(students, halves):
+        student.socket.sendall(sent)
     time.sleep(7)
-    hoard = [Student("127.0.2.1") for _ in range(MAX_FILES)]
-    time.sleep(1)
-    for student in students:
+
+    for habits in [[habit] for habit in HABITS] + [HABITS]:
+        hoard = hoard_places(habits)
+        with closing(Student()) as newcomer:
+            assert newcomer.ask(b"layout\n") == PARKED, "a newcomer was kept out"
+        for connection in hoard:
+            connection.close()
+
+    for student, (_, rest) in zip(students, halves):
+        assert student.ask(rest) == PARKED, "a student lost their place"
         assert student.ask(b"layout\n") == PARKED, "a student lost their place"
 
 
@@ -110,4 +142,4 @@ with small_server():
     check_place_is_given_up(students, goodbye=FULL)
 
 with small_server():
-    check_one_machine_displaces_nobody()
+    check_one_machine_harms_no_other()
