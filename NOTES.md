@@ -20,4 +20,5 @@
 ## Other rules
 - A target that's both past a neighbour and outside the travel limits is reported as blocked by that neighbour, which the carriage would meet first.
 - A connection that begins with an HTTP request is closed with no reply, so that a web page can't move a lens.
+- Once three quarters of the places are taken, an address that already has 8 connections gets `error server-full` for any more, so one machine can't crowd out the rest.
 - When the server is full, a newcomer takes the place of a student who has been silent for 5 seconds, if there is one. That student gets `error server-full` if they were partway through a line, and otherwise nothing.

@@ -34,7 +34,7 @@ Blank lines are ignored. The server closes the connection after four silent hour
 |-|-|
 | `error bad-command` | The line isn't a command, or its position isn't a whole number that fits in 64 bits |
 | `error line-too-long` | The line has over 256 bytes |
-| `error server-full` | There's no room for another connection |
+| `error server-full` | There's no room for another connection, or for another from your address |
 
 If a connection ends before its reply, the command may have been carried out, so ask for the `layout`.
 

@@ -13,6 +13,9 @@ pub const options: listener.Options = listener.Options {
   idle_timeout: 4h,
   read_timeout: 60s,
   evict_when_full: :any_idle,
+  // This applies once three quarters of the places are taken, so that one machine can't fill the
+  // server, and a class that shares an address still fits.
+  max_per_address: 8,
   shutdown_timeout: 4s,
   files_per_connection: 0,
   memory_per_connection: 128 << 10,

@@ -119,6 +119,18 @@ def check_one_machine_harms_no_other():
         assert student.ask(b"layout\n") == PARKED, "a student lost their place"
 
 
+def check_shared_address(room):
+    """A class behind one address gets three quarters of the places, and other machines 8 each."""
+    students = []
+    for machine, places in [("127.0.2.1", room * 3 // 4), ("127.0.2.2", 8)]:
+        for _ in range(places):
+            students.append(Student(machine))
+            assert students[-1].ask(b"layout\n") == PARKED
+        assert Student(machine).ask(b"layout\n") == FULL
+    for student in students:
+        assert student.ask(b"layout\n") == PARKED
+
+
 def check_port_in_use():
     """A second server would be a second bench, so it mustn't share the first one's address."""
     assert subprocess.run(COMMAND, capture_output=True, timeout=30).returncode == 1
@@ -130,6 +142,7 @@ with open("bench.json", "w") as file:
 
 with small_server():
     students = fill()
+    room = len(students)
     check_turned_away(students)
     check_place_is_given_up(students, goodbye=b"")
     check_port_in_use()
@@ -143,3 +156,6 @@ with small_server():
 
 with small_server():
     check_one_machine_harms_no_other()
+
+with small_server():
+    check_shared_address(room)
