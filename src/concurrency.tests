@@ -130,19 +130,24 @@ test "the replies still fit a serial order when students hang up without waiting
   })
 }
 
+// The students may all be late, so the instructor's own command makes sure that a session has
+// begun. Its reply takes 100 ms.
+fn ask_then_stop_server() -> Call<Command, Text> {
+  call = concurrency_check.call_or_unknown(any_command(), Timing {}, command => {
+    ask("instructor", command)
+  })
+
+  wait(sim.one_of([50ms, 100ms, 200ms]))
+  send_sigterm()
+  call
+}
+
 test "the replies still fit a serial order when the server is stopped mid-session" with scenarios {
   with_server(() => {
     since = checkpoint()
-    (calls, _) = simulate(
-      only: [],
-      () => tasks.all(
-        () => run_students([5s]),
-        () => {
-          wait(sim.one_of([150ms, 200ms, 300ms]))
-          send_sigterm()
-        },
-      ),
-    )
+    (students, instructor) =
+      simulate(only: [], () => tasks.all(() => run_students([5s]), ask_then_stop_server))
+    calls = concurrency_check.merge([students, [instructor]])
     expect since.exit_codes() == [0]
     expect calls.any(call => call.result is not none) and calls.any(call => call.result is none)
     expect concurrency_check.find_violation(parked, calls, fits) is none
