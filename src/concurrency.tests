@@ -168,6 +168,33 @@ test "commands that are sent without waiting get their replies in order, whereve
   }))
 }
 
+// Carries out a command on the model, and returns the line that the log is due, if any.
+fn model_log_line(edit positions: [Int; 3], command: Command) -> Text? {
+  reply = model_reply(edit positions, command)
+  :move(lens, target) = command else return none
+  cause = match reply.words().list() {
+    ["refused", "blocked-by", blocker, ..] => "blocked_by=\"{blocker}\""
+    ["refused", "outside-travel", ..] => "outside_travel=0..100"
+    else => return none
+  }
+
+  "info: move refused lens=\"{names[lens]}\" target_um={target} {cause}"
+}
+
+test "the log has each refused move with its blocking lens, and nothing else" with scenarios {
+  with_server(() => simulate(only: [], () => {
+    since = checkpoint()
+    var positions = parked, due = List<Text>()
+    for _ in 0..12 {
+      command = any_command()
+      expect ask("student", command) is not none
+      if model_log_line(edit positions, command) is some(line) { due.push(line) }
+    }
+
+    expect since.log_lines() == due
+  }))
+}
+
 test "of two students who race for the same place, exactly one gets it" with scenarios {
   with_server(() => {
     replies =
