@@ -17,6 +17,20 @@ test "lenses can't park out of order, or within the clearance" {
   expect Bench.new(rail(lenses)) fails :parked_too_close("a", "b")
 }
 
+test "a setup's error names the lenses at fault, wherever they are on the rail" {
+  lenses = [lens("a", 100), lens("b", 200), lens("c", 300), lens("d", 400)]
+  at = each(1..4)
+  (lower, name) = (lenses[at - 1], lenses[at].name)
+  (faulty, error) = each(
+    (lens(name, lower.park_um + 15), SetupError.parked_too_close(lower.name, name)),
+    (lens(name, 1001), SetupError.parked_outside_travel(name)),
+    (lens(lower.name, lenses[at].park_um), SetupError.repeated_name(lower.name)),
+  )
+  var setup = rail(lenses)
+  setup.lenses[at] = faulty
+  expect Bench.new(setup) fails e and e == error
+}
+
 fn three_lenses() -> Bench {
   Bench.new(rail([lens("a", 100), lens("b", 200, 30), lens("c", 300)]))
 }
