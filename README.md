@@ -62,7 +62,7 @@ Proved, for every bench and every target:
 - A line is read as the command that it spells, and is a bad command only if it spells none.
 - The task that holds the bench takes requests in turn. Each starts from the bench that the previous answer showed, and its answer holds the bench from just after it.
 - A reply is one line. It has its answer's outcome, with the name of the lens that the refusal picked out, then every lens's position, and then the image plane for those same positions.
-- A connection passes each command on once, and sends the reply for the answer that comes back before it reads another line.
+- A connection passes each command on once, and sends the reply for the answer that comes back before it reads another line. No line gets two replies. It only hangs up once it has refused a bad command, or when a read, a send or the mailbox fails.
 - Parsing a command, carrying it out and wording its reply can't panic. That leaves out running out of memory, running out of stack in the big-number library, and a panic in whatever writes the log.
 
 The proofs stop at Stet's libraries: the listener, which moves a connection's bytes and may end it at any point, and the mailbox, which takes a request to the bench's task and brings its answer back. They take the big-number library's own claims as given.

@@ -46,9 +46,25 @@ pub fn handle_connection(edit connection: Connection) {
     }
   }
 
+  // No line gets a second reply, even as the connection ends.
+  claim before Connection.send { Connection.send.calls.size == lines_read() - 1 }
+
+  // It only hangs up once it has refused a bad line, or when the listener or the mailbox fails.
+  claim if succeeds {
+    is_last_line_bad() and Connection.send.calls.size == lines_read()
+  }
+
+  claim if fails {
+    Connection.read_line failed or Connection.send failed or mailbox.call failed
+  }
+
   claim never uses network except [Connection.read_line, Connection.send, Connection.mark_idle]
+  claim never uses Requests.close  // That would cut off every student.
 
   loop {
+    invariant mailbox.call.calls.size == lines_read()
+    invariant Connection.send.calls.size == lines_read()
+
     connection.mark_idle()  // A shutdown doesn't wait for a connection that is between requests.
     line = connection.read_line(max_line_size)
     if line.trim().is_empty() { continue }
