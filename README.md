@@ -28,7 +28,7 @@ Connect with any TCP client, and send one command on each line: `layout`, `move 
 
 The image plane is for parallel light that enters from the rail's low end, and is `infinity` if the train is afocal. Otherwise it's a position on the rail's scale, to the nearest micrometre, with a tie going to the even one. It may be virtual, off the rail, or even too large for 64 bits.
 
-Blank lines are ignored. The server closes the connection after four silent hours (sooner if it's full), after a minute's silence partway through a line, and after these replies:
+Blank lines are ignored. The server closes the connection after four silent hours (sooner if it's full), after a minute's silence partway through a line, once unread replies have backed up for a minute, and after these replies:
 
 | Reply | Why |
 |-|-|
@@ -72,8 +72,8 @@ Checked at run time, as the server starts: the limits on the number of lenses, a
 Only tested:
 - That the whole server's replies fit a serial order, which also needs the mailbox, and main's starting just one bench. Four simulated students act at once, while some hang up early or the server shuts down, and their replies are checked against an independent model.
 - Reading the bench file, and refusing one that's wrong or past those limits.
-- When a connection is closed, and what it's told: the four hours, the minute, a line that's too long, and a full server (test/full.py).
-- The log, shutting down, and the largest bench under a hundred clients and a flood (test/largest.py). Both scripts need Python 3.
+- When a connection is closed, and what it's told: the four hours, the two one-minute limits, a line that's too long, a full server, and one machine that hoards connections (test/full.py).
+- The log, shutting down, and the largest bench under a hundred clients and a flood (test/largest.py). Both scripts need Python 3, and test/full.py needs Linux.
 
 ## The code
 

@@ -225,6 +225,18 @@ test "a minute's silence partway through a line closes the connection, and moves
   })
 }
 
+test "a connection is closed once its replies have backed up for a minute" with scenarios {
+  (pause, is_kept) = each((55s, true), (65s, false))
+  with_server(telescope(), () => {
+    early = write_bytes("ann", "layout\n".repeat(8000), 0s).bytes()
+    wait(pause)
+    expect send("bob", "layout\n") == parked_reply
+    late = write_bytes("ann", "", 5s)
+    expect late.is_closed() != is_kept
+    expect (early + late.bytes() == parked_reply.repeat(8000).bytes) == is_kept
+  })
+}
+
 test "a shutdown doesn't wait for an idle client" with scenarios {
   with_server(telescope(), () => {
     expect send("ann", "layout\n") == parked_reply
