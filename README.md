@@ -7,7 +7,7 @@ A TCP server that lets several students move the lenses on one optical rail at o
     stet build
     tmp/main --listen 127.0.0.1:9000 --bench bench.json
 
-There's no sign-in, so anyone who can reach the address can move lenses. The positions are kept in memory, and every lens starts parked. Refused moves are logged to standard error, with the blocking lens.
+There's no sign-in, so anyone who can reach the address can move lenses. The positions are kept in memory, and every lens starts parked. Refused moves are logged to standard error, with the blocking lens. Nothing limits how many, so cap the log's size if you keep it in a file.
 
 ## For students
 
@@ -54,16 +54,16 @@ Edit [bench.json](bench.json), and restart the server. If the file is wrong, it 
 
 ## What's proved, and what's tested
 
-Proved, for every bench and every target:
+Proved, for every bench and every target that fits in 64 bits:
 - Lenses keep their order, stay within the travel limits, and have more than the clearance between their carriages. A setup is accepted exactly when its parked layout is like that and its names differ.
 - A move is refused exactly when it would hit another carriage or leave the limits. If it would hit one, the refusal picks out the neighbour that's in the way.
 - A refused move changes nothing, and an accepted one puts the named lens at its target and moves no other. Parking puts each lens at its parking place.
 - The image plane is the thin lens equation's, rounded to the nearest micrometre with a tie going to the even one, and is infinity exactly when the train is afocal.
-- A line is read as the command that it spells, and is a bad command only if it spells none.
+- A line is read as the command that it spells, and is a bad command only if it spells none, or its position doesn't fit in 64 bits.
 - The task that holds the bench takes requests in turn. Each starts from the bench that the previous answer showed, and its answer holds the bench from just after it.
 - A reply is one line. It has its answer's outcome, with the name of the lens that the refusal picked out, then every lens's position, and then the image plane for those same positions.
 - A connection passes each command on once, and sends the reply for the answer that comes back before it reads another line. No line gets two replies. It only hangs up once it has refused a bad command, or when a read, a send or the mailbox fails.
-- Parsing a command, carrying it out and wording its reply can't panic. That leaves out running out of memory, running out of stack in the big-number library, and a panic in whatever writes the log.
+- Checking a setup's parked layout, parsing a command, carrying it out and wording its reply can't panic. That leaves out running out of memory, running out of stack in the big-number library, and a panic in whatever writes the log.
 
 The proofs stop at Stet's libraries: the listener, which moves a connection's bytes and may end it at any point, and the mailbox, which takes a request to the bench's task and brings its answer back. They take the big-number library's own claims as given.
 
@@ -71,7 +71,7 @@ Checked at run time, as the server starts: the limits on the number of lenses, a
 
 Only tested:
 - That the whole server's replies fit a serial order, which also needs the mailbox, and main's starting just one bench. Four simulated students act at once, while some hang up early or the server shuts down, and their replies are checked against an independent model.
-- Reading the bench file, and refusing one that's wrong or past those limits.
+- Reading the bench file, refusing one that's wrong or past those limits, and naming the lens at fault.
 - When a connection is closed, and what it's told: the four hours, the two one-minute limits, a line that's too long, a full server, and one machine that hoards connections (test/full.py).
 - The log, shutting down, and the largest bench under a hundred clients and a flood (test/largest.py). Both scripts need Python 3, and test/full.py needs Linux.
 
