@@ -1,124 +1,139 @@
-// Where the lenses are, and the rules for moving them. No other module can change a position.
+// Where the carriages are, and the rules for moving them. No other module can change a position.
 must not panic
 
 import ./optics { ThinLens }
-import ./setup { Lens, Name, Setup }
+import ./setup { Setup }
 
-// `positions[i]` is where `setup.lenses[i]` is.
+// `positions[i]` is where `setup.carriage(i)` is.
 pub type Bench { pub readonly setup: Setup, pub readonly positions: List<Int> }
-  where positions.size == setup.lenses.size
+  where positions.size == setup.carriage_count()
   claim is_safe(@setup, @positions)
-  claim is_safe(@setup, @setup.lenses.map(lens => lens.park_um))
-  claim has_distinct_names(@setup.lenses)
+  claim is_safe(@setup, @setup.parked_positions())
+  claim has_distinct_names(@setup)
 
-// Every lens is within the travel limits, and no two carriages, whether they're neighbours or not,
-// have swapped places or come within the clearance.
+// Every carriage is within the travel limits, and no two, whether they're neighbours or not, have
+// swapped places or come within the clearance.
 pub spec fn is_safe(setup: Setup, positions: [Int]) -> Bool {
-  positions.size == setup.lenses.size and every upper in 0..positions.size {
+  positions.size == setup.carriage_count() and every upper in 0..positions.size {
     setup.travel_min_um <= positions[upper] <= setup.travel_max_um and every lower in 0..upper {
-      is_clear(setup, setup.lenses[lower], positions[lower], setup.lenses[upper], positions[upper])
+      is_clear(setup, lower, positions[lower], upper, positions[upper])
     }
   }
 }
 
-// Whether `upper`'s carriage begins more than the clearance past the end of `lower`'s. The edges
-// are in half micrometres.
-spec fn is_clear(setup: Setup, lower: Lens, lower_at: Int, upper: Lens, upper_at: Int) -> Bool {
-  (2 * lower_at + lower.width_um) + 2 * setup.clearance_um < 2 * upper_at - upper.width_um
+// Whether carriage `upper` begins more than the clearance past the end of carriage `lower`. The
+// edges are in half micrometres.
+spec fn is_clear(setup: Setup, lower: Int, lower_at: Int, upper: Int, upper_at: Int) -> Bool {
+  (2 * lower_at + setup.carriage(lower).width_um) + 2 * setup.clearance_um
+    < 2 * upper_at - setup.carriage(upper).width_um
 }
 
-spec fn has_distinct_names(lenses: [Lens]) -> Bool {
-  every i in 0..lenses.size {
-    every earlier in 0..i { lenses[earlier].name != lenses[i].name }
+spec fn has_distinct_names(setup: Setup) -> Bool {
+  every i in 0..setup.carriage_count() {
+    every earlier in 0..i { setup.carriage(earlier).name != setup.carriage(i).name }
   }
 }
 
-// Whether lens `index`, on its way to `target`, would go through lens `other` or come within the
-// clearance of it.
+// Whether carriage `index`, on its way to `target`, would go through carriage `other` or come
+// within the clearance of it.
 spec fn Bench.would_hit(self, index: Int, target: Int, other: Int) -> Bool {
-  lenses = @setup.lenses
-  0 <= index < lenses.size
-    and 0 <= other < lenses.size
+  0 <= index < @positions.size
+    and 0 <= other < @positions.size
     and other != index
     and if other < index {
-      not is_clear(@setup, lenses[other], @positions[other], lenses[index], target)
+      not is_clear(@setup, other, @positions[other], index, target)
     } else {
-      not is_clear(@setup, lenses[index], target, lenses[other], @positions[other])
+      not is_clear(@setup, index, target, other, @positions[other])
     }
 }
 
+// `is_lens` is false if the fault is the object's or the screen's.
 pub type SetupError =
-  | repeated_name(Name)
-  | parked_outside_travel(Name)
-  | parked_too_close(lower: Name, upper: Name)
+  | repeated_name(Text)
+  | reserved_name(Text)
+  | parked_outside_travel(name: Text, is_lens: Bool)
+  | parked_too_close(lower: Text, upper: Text, is_lens: Bool)
 
 pub SetupError is Shown {
   fn text(self) -> LogLine {
     match self {
       :repeated_name(name) => "more than one lens is named {name}"
-      :parked_outside_travel(name) => "lens {name} parks outside the travel limits"
-      :parked_too_close(lower, upper) => "lens {upper} has to park past {lower}, with more than the clearance between their carriages"
+      :reserved_name(name) => "a lens can't be named {name}, since the {name} has that name"
+      :parked_outside_travel(name, is_lens) =>
+        "{title(name, is_lens)} parks outside the travel limits"
+      :parked_too_close(lower, upper, is_lens) => "{title(upper, is_lens)} has to park past {lower}, with more than the clearance between their carriages"
     }
   }
 }
 
-// Returns a bench with every lens parked.
+fn title(name: Str, is_lens: Bool) -> LogLine {
+  if is_lens { "lens {name}" } else { "the {name}" }
+}
+
+// Returns a bench with every carriage parked.
 pub fn Bench.new(setup: Setup) -> Bench fails SetupError {
-  spec parked = setup.lenses.map(lens => lens.park_um)
-  claim succeeds == (has_distinct_names(setup.lenses) and is_safe(setup, parked))
+  spec parked = setup.parked_positions()
+  claim succeeds == (has_distinct_names(setup) and is_safe(setup, parked))
   claim if succeeds { result.setup == setup and result.positions == parked }
 
-  lenses = setup.lenses
-  for index, lens in lenses {
-    if lenses[..index].any(other => other.name == lens.name) {
-      fail SetupError.repeated_name(lens.name)
+  positions = setup.parked_positions()
+  for index, position in positions {
+    (name, is_lens) = (setup.carriage(index).name, setup.is_lens(index))
+    for earlier in 0..index {
+      if setup.carriage(earlier).name != name { continue }
+      if is_lens and setup.is_lens(earlier) { fail SetupError.repeated_name(name) }
+      fail SetupError.reserved_name(name)
     }
 
-    if not is_within_travel(setup, lens.park_um) {
-      fail SetupError.parked_outside_travel(lens.name)
+    if not is_within_travel(setup, position) {
+      fail SetupError.parked_outside_travel(name, is_lens)
     }
 
-    if index > 0 and not clears_next(setup, index - 1, lenses[index - 1].park_um, lens.park_um) {
-      fail SetupError.parked_too_close(lenses[index - 1].name, lens.name)
+    if index > 0 and not clears_next(setup, index - 1, positions[index - 1], position) {
+      fail SetupError.parked_too_close(setup.carriage(index - 1).name, name, is_lens)
     }
   }
 
-  positions = lenses.map(lens => lens.park_um)
   Bench { setup, positions }
 }
 
-// Returns the index of the lens with this name.
+// Returns the index of the carriage with this name.
 pub fn Bench.find(self, name: Str) -> Size? {
   claim match result {
-    some(index) => index < @setup.lenses.size and @setup.lenses[index].name == name
-    none => every lens in @setup.lenses { lens.name != name }
+    some(index) => index < @positions.size and @setup.carriage(index).name == name
+    none => every index in 0..@positions.size { @setup.carriage(index).name != name }
   }
 
-  @setup.lenses.find_where(lens => lens.name == name)
+  for index in 0..@positions.size {
+    if @setup.carriage(index).name == name { return index }
+  }
+
+  none
 }
 
 // Returns the lenses in the order that light meets them.
 pub fn Bench.train(self) -> List<ThinLens> {
-  claim result.size == @positions.size
+  claim result.size == @setup.lenses.size
   claim every i, lens in result {
-    lens.position == @positions[i] and lens.focal_length == @setup.lenses[i].focal_length_um
+    lens.position == @positions[@setup.first_lens() + i]
+      and lens.focal_length == @setup.lenses[i].focal_length_um
   }
 
-  List.filled_by(@positions.size, i => ThinLens {
-    position: @positions[i],
+  List.filled_by(@setup.lenses.size, i => ThinLens {
+    position: @positions[@setup.first_lens() + i],
     focal_length: @setup.lenses[i].focal_length_um,
   })
 }
 
-// Parks all the lenses at once, so it's never refused, wherever they are.
+// Parks all the carriages at once, so it's never refused, wherever they are.
 pub fn Bench.park(edit self) {
-  claim every i, lens in @setup.lenses { @positions[i] == lens.park_um }
+  claim every i, position in @positions { position == @setup.carriage(i).park_um }
   claim @setup == old @setup
 
-  @positions = @setup.lenses.map(lens => lens.park_um)
+  @positions = @setup.parked_positions()
 }
 
-// `blocked_by` holds the index of the lens that's in the way.
+// `blocked_by` holds the index of the carriage that's in the way.
 pub type Refusal = blocked_by(Int) | outside_travel
 
 // Whether `verdict` is what the rules say about this move. None means that it's accepted.
@@ -132,7 +147,7 @@ pub spec fn Bench.is_right_verdict(self, index: Int, target: Int, verdict: Refus
   }
 }
 
-// Moves a lens to `target`, or returns why it can't go there.
+// Moves a carriage to `target`, or returns why it can't go there.
 pub fn Bench.move(edit self, index: Int, target: Int) -> Refusal? {
   require 0 <= index < @positions.size
 
@@ -172,12 +187,12 @@ fn is_within_travel(setup: Setup, position: Int) -> Bool {
   setup.travel_min_um <= position <= setup.travel_max_um
 }
 
-// Whether the lens `index` at `position`, and the next lens at `next_position`, would be in order
-// with more than the clearance between their carriages.
+// Whether carriage `index` at `position`, and the next one at `next_position`, would be in order
+// with more than the clearance between them.
 fn clears_next(setup: Setup, index: Int, position: Int, next_position: Int) -> Bool {
-  require 0 <= index < setup.lenses.size - 1
+  require 0 <= index < setup.carriage_count() - 1
 
   // Both sides are doubled, so that half of an odd width isn't rounded.
-  widths = i128(setup.lenses[index].width_um) + setup.lenses[index + 1].width_um
+  widths = i128(setup.carriage(index).width_um) + setup.carriage(index + 1).width_um
   2 * (i128(next_position) - position) - widths > 2 * i128(setup.clearance_um)
 }

@@ -1,4 +1,4 @@
-import ./samples { lens, rail }
+import ./samples { lens, lit_rail, rail }
 
 test "a new bench has every lens parked" {
   expect Bench.new(rail([lens("a", 0), lens("b", 16), lens("c", 1000)])).positions == [0, 16, 1000]
@@ -9,12 +9,12 @@ test "two lenses can't share a name" {
 }
 
 test "a lens can't park outside the travel limits" {
-  expect Bench.new(rail([lens("a", each(-1, 1001))])) fails :parked_outside_travel("a")
+  expect Bench.new(rail([lens("a", each(-1, 1001))])) fails :parked_outside_travel("a", true)
 }
 
 test "lenses can't park out of order, or within the clearance" {
   lenses = [lens("a", 100), lens("b", each(0, 100, 115))]
-  expect Bench.new(rail(lenses)) fails :parked_too_close("a", "b")
+  expect Bench.new(rail(lenses)) fails :parked_too_close("a", "b", true)
 }
 
 test "a setup's error names the lenses at fault, wherever they are on the rail" {
@@ -22,8 +22,8 @@ test "a setup's error names the lenses at fault, wherever they are on the rail" 
   at = each(1..4)
   (lower, name) = (lenses[at - 1], lenses[at].name)
   (faulty, error) = each(
-    (lens(name, lower.park_um + 15), SetupError.parked_too_close(lower.name, name)),
-    (lens(name, 1001), SetupError.parked_outside_travel(name)),
+    (lens(name, lower.park_um + 15), SetupError.parked_too_close(lower.name, name, true)),
+    (lens(name, 1001), SetupError.parked_outside_travel(name, true)),
     (lens(lower.name, lenses[at].park_um), SetupError.repeated_name(lower.name)),
   )
   var setup = rail(lenses)
@@ -87,4 +87,33 @@ test "parking works even when a lens is in another's parking place" {
   expect bench.move(0, 300) is none
   bench.park()
   expect bench.positions == [100, 200, 300]
+}
+
+fn lit_bench() -> Bench { Bench.new(lit_rail([lens("a", 100), lens("b", 200)])) }
+
+test "the object comes before the lenses and the screen after, and neither is in the train" {
+  bench = lit_bench()
+  expect bench.positions == [10, 100, 200, 990]
+  expect ["object", "a", "b", "screen"].filter_map(name => bench.find(name)) == [0, 1, 2, 3]
+  expect bench.train().map(thin_lens => thin_lens.position) == [100, 200]
+}
+
+test "the object and the screen block a lens, and are blocked by one, at their own widths" {
+  (index, nearest, too_near, blocker) =
+    each((0, 79, 80, 1), (1, 31, 30, 0), (2, 959, 960, 3), (3, 231, 230, 2))
+  var bench = lit_bench()
+  expect bench.move(index, too_near) == :blocked_by(blocker)
+  expect bench.move(index, nearest) is none
+  expect bench.positions[index] == nearest
+  bench.park()
+  expect bench == lit_bench()
+}
+
+test "the object and the screen can reach the travel limits, but not pass them" {
+  var bench = lit_bench()
+  expect bench.move(0, -1) == :outside_travel
+  expect bench.move(3, 1001) == :outside_travel
+  expect bench.move(0, 0) is none
+  expect bench.move(3, 1000) is none
+  expect bench.positions == [0, 100, 200, 1000]
 }

@@ -2,7 +2,7 @@
 // race can be repeated.
 import json
 import server/scenarios { checkpoint, close, run_command, send_sigterm, wait, write_bytes }
-import ./samples { lens, rail }
+import ./samples { lens, lit_rail, rail }
 
 fn telescope() -> Setup {
   rail([lens("a", 100, focal_length_um: 300), lens("b", 200, focal_length_um: 50)])
@@ -310,4 +310,63 @@ test "a name can't be empty, have 33 bytes, or hold a separator or a letter that
     with scenarios {
   name: Text = each("", "x".repeat(33), "a b", "a|b", `a\nb`, "é")
   expect_refusal_to_start(bench_file_with([name]), "must be 1 to 32 ASCII letters")
+}
+
+const imaging_bench_file: [u8] = embed "../imaging.json"
+
+test "the server doesn't start with a bad object or screen, and says why" with scenarios {
+  object = `"object": { "width_um": 20000, "park_um": 0 },`
+  (good, bad, reason) = each(
+    (object, "", "can't have a screen but no object"),
+    (object, `"object": null,`, "object is null"),
+    (`"park_um": 0`, `"park_um": 275000`, "lens a has to park past object"),
+    (`"park_um": 0`, `"park_um": 1000000`, "lens a has to park past object"),
+    (`"park_um": 0`, `"park_um": -1`, "the object parks outside the travel limits"),
+    ("1900000", "2000001", "the screen parks outside the travel limits"),
+    ("1900000", "870000", "the screen has to park past b"),
+    ("1900000", "500000", "the screen has to park past b"),
+    (`"width_um": 10000`, `"width_um": 0`, "must be more than 0"),
+    (`"b"`, `"screen"`, "a lens can't be named screen"),
+    (`"b"`, `"object"`, "a lens can't be named object"),
+    (`"b"`, `"a"`, "more than one lens is named a"),
+  )
+  expect_refusal_to_start(imaging_bench_file.utf8_lossy().replace(good, bad), reason)
+}
+
+test "the object and the screen are moved, refused and logged as a lens is" with scenarios {
+  with_server(lit_rail(telescope().lenses), () => {
+    since = checkpoint()
+    parked = "object=10 a=100 b=200 screen=990 | image 240\n"
+    expect send("ann", "move object 500\n") == "refused blocked-by a | {parked}"
+    expect send("ann", "move b 960\n") == "refused blocked-by screen | {parked}"
+    expect send("ann", "move screen 1001\n") == "refused outside-travel 0 1000 | {parked}"
+    expect send("ann", "move screen 300\n") == "ok | {parked.replace("990", "300")}"
+    expect send("bob", "move object 50\n") == "ok | object=50 a=100 b=200 screen=300 | image 240\n"
+    expect send("ann", "park\n") == "ok | {parked}"
+    expect since.log_lines() == [
+      `info: move refused lens="object" target_um=500 blocked_by="a"`,
+      `info: move refused lens="b" target_um=960 blocked_by="screen"`,
+      `info: move refused lens="screen" target_um=1001 outside_travel=0..1000`,
+    ]
+  })
+}
+
+fn misleading_names() -> Setup {
+  rail([lens("screen", 100, focal_length_um: 300), lens("object", 200, focal_length_um: 50)])
+}
+
+test "on a bench with no object, a lens may be named object or screen" with scenarios {
+  with_server(misleading_names(), () => {
+    expect send("ann", "move object 300\n") == "ok | screen=100 object=300 | image 333\n"
+    expect send("ann", "move screen 300\n")
+      == "refused blocked-by object | screen=100 object=300 | image 333\n"
+  })
+}
+
+fn object_but_no_screen() -> Setup { Setup { ..lit_rail([lens("screen", 160)]), screen: none } }
+
+test "on a bench with an object but no screen, a lens may be named screen" with scenarios {
+  with_server(object_but_no_screen(), () => {
+    expect send("ann", "move screen 210\n") == "ok | object=10 screen=210 | image 310\n"
+  })
 }

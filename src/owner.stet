@@ -3,7 +3,7 @@ import logging
 import server/mailbox
 import ./bench { Bench, Refusal }
 
-pub type Request = layout | park | move(lens: Text, target: Int)
+pub type Request = layout | park | move(name: Text, target: Int)
 pub type Outcome = done | refused(Refusal) | unknown_lens
 
 // `bench` is a copy from just after the request, and all that a reply shows has to come from it.
@@ -36,10 +36,9 @@ pub fn serve(take start: Bench) {
 // Whether `answer` has the outcome and the bench that `request` leads to, starting from `before`.
 spec fn is_right_answer(before: Bench, request: Request, answer: Answer) -> Bool {
   after = answer.bench
-  lenses = before.setup.lenses
   after.setup == before.setup and match request {
     :layout => answer.outcome is :done and after == before
-    :park => answer.outcome is :done and after.positions == lenses.map(lens => lens.park_um)
+    :park => answer.outcome is :done and after.positions == before.setup.parked_positions()
     :move(name, target) => match answer.outcome {
       :unknown_lens => before.find(name) is none and after == before
       :refused(refusal) => before.find(name) is some(index)
@@ -47,8 +46,9 @@ spec fn is_right_answer(before: Bench, request: Request, answer: Answer) -> Bool
         and after == before
       :done => before.find(name) is some(index)
         and before.is_right_verdict(index, target, none)
-        and every i, lens in lenses {
-          after.positions[i] == if lens.name == name { target } else { before.positions[i] }
+        and every i, position in after.positions {
+          position
+            == if before.setup.carriage(i).name == name { target } else { before.positions[i] }
         }
     }
   }
@@ -77,7 +77,7 @@ fn carry_out(edit bench: Bench, request: Request) -> Outcome {
 
 fn log_refusal(bench: Bench, name: Str, target: Int, refusal: Refusal) {
   cause: (LogLine, LogLine) = match refusal {
-    :blocked_by(blocker) => ("blocked_by", "{bench.setup.lenses[blocker].name}")
+    :blocked_by(blocker) => ("blocked_by", "{bench.setup.carriage(blocker).name}")
     :outside_travel =>
       ("outside_travel", "{bench.setup.travel_min_um}..{bench.setup.travel_max_um}")
   }

@@ -44,7 +44,7 @@ fn format_outcome(answer: Answer) -> Text {
   setup = answer.bench.setup
   match answer.outcome {
     :done => "ok"
-    :refused(:blocked_by(blocker)) => "refused blocked-by {setup.lenses[blocker].name}"
+    :refused(:blocked_by(blocker)) => "refused blocked-by {setup.carriage(blocker).name}"
     :refused(:outside_travel) =>
       "refused outside-travel {setup.travel_min_um} {setup.travel_max_um}"
     :unknown_lens => "error unknown-lens"
@@ -54,8 +54,8 @@ fn format_outcome(answer: Answer) -> Text {
 fn format_positions(bench: Bench) -> Text {
   claim result == position_words(bench).join(" ")
 
-  lenses = bench.setup.lenses
-  List.filled_by(lenses.size, i => "{lenses[i].name}={bench.positions[i]}").join(" ")
+  positions = bench.positions
+  List.filled_by(positions.size, i => "{bench.setup.carriage(i).name}={positions[i]}").join(" ")
 }
 
 fn format_image(bench: Bench) -> Text {
@@ -67,8 +67,8 @@ fn format_image(bench: Bench) -> Text {
   }
 }
 
-// Whether `reply` gives the answer's outcome, the position of each lens on the answer's bench, and
-// the image plane for those same positions.
+// Whether `reply` gives the answer's outcome, the position of each carriage on the answer's bench,
+// and the image plane for those same positions.
 pub spec fn is_reply_for(answer: Answer, reply: [u8]) -> Bool {
   bench = answer.bench
   start = outcome_words(answer) + " | " + position_words(bench).join(" ") + " | image "
@@ -79,7 +79,7 @@ spec fn outcome_words(answer: Answer) -> [u8] {
   setup = answer.bench.setup
   match answer.outcome {
     :done => "ok"
-    :refused(:blocked_by(blocker)) => "refused blocked-by " + setup.lenses[blocker].name
+    :refused(:blocked_by(blocker)) => "refused blocked-by " + setup.carriage(blocker).name
     :refused(:outside_travel) => "refused outside-travel "
       + signed_decimal(setup.travel_min_um)
       + " "
@@ -90,7 +90,7 @@ spec fn outcome_words(answer: Answer) -> [u8] {
 
 spec fn position_words(bench: Bench) -> [[u8]] {
   range_list(0, bench.positions.size)
-    .map(i => bench.setup.lenses[i].name + "=" + signed_decimal(bench.positions[i]))
+    .map(i => bench.setup.carriage(i).name + "=" + signed_decimal(bench.positions[i]))
 }
 
 spec fn is_image_word(bench: Bench, word: [u8]) -> Bool {
