@@ -97,3 +97,79 @@ test "the image plane is the back focal plane of the train's matrix" (lenses: Sh
     }
   }
 }
+
+// Returns the image's position, whether it's real, whether it's upright, and its thousandths.
+fn object_image_of(object: Int, lenses: [(Int, Int)]) -> Text {
+  train = lenses.map(((position, focal_length)) => ThinLens { position, focal_length })
+  image = object_image(object, train) else return "infinity"
+  kind = if image.is_real { "real" } else { "virtual" }
+  way_up = if image.is_upright { "upright" } else { "inverted" }
+  "{image.position} {kind} {way_up} {image.thousandths}"
+}
+
+test "one lens images an object by the thin lens equation" {
+  expect object_image_of(0, [(300, 100)]) == "450 real inverted 500"
+  expect object_image_of(150, [(300, 100)]) == "600 real inverted 2000"
+  expect object_image_of(250, [(300, 100)]) == "200 virtual upright 2000"
+  expect object_image_of(0, [(300, -100)]) == "225 virtual upright 250"
+}
+
+test "an object's image is at infinity only if it's exactly at the focal point" {
+  expect object_image_of(200, [(300, 100)]) == "infinity"
+  expect object_image_of(199, [(300, 100)]) == "10400 real inverted 100000"
+  expect object_image_of(201, [(300, 100)]) == "-9600 virtual upright 100000"
+}
+
+test "light that's parallel between two lenses still makes an image" {
+  expect object_image_of(200, [(300, 100), (each(400, 600), 200)]).ends_with(" real inverted 2000")
+}
+
+test "an image on the last lens is real, but not one that only rounds to it" {
+  expect object_image_of(0, [(300, 100), (450, each(7, -7))]) == "450 real inverted 500"
+  expect object_image_of(0, [(400, 100), (533, 1000)]) == "533 real inverted 333"     // 533.33
+  expect object_image_of(0, [(250, 100), (417, 1000)]) == "417 virtual inverted 667"  // 416.67
+}
+
+test "a tie in an image's position or its magnification goes to the even one" {
+  expect object_image_of(0, [(3, 1)]) == "4 real inverted 500"      // at 4.5
+  expect object_image_of(1, [(4, 1)]) == "6 real inverted 500"      // at 5.5
+  expect object_image_of(-9, [(-6, 1)]) == "-4 real inverted 500"   // at -4.5
+  expect object_image_of(0, [(21, 5)]) == "28 real inverted 312"    // 0.3125 high
+  expect object_image_of(0, [(19, 3)]) == "23 real inverted 188"    // 0.1875 high
+  expect object_image_of(0, [(2001, 1)]) == "2002 real inverted 0"  // 0.0005 high
+}
+
+test "an image's position and its magnification can be too large for 64 bits" {
+  focal_length = 1_000_000_000_000_000_000
+  expect object_image_of(-1, [(focal_length, focal_length)])
+    == "1000000000000000002000000000000000000 real inverted 1000000000000000000000"
+}
+
+// The reference multiplies the ray transfer matrices from the object to the last lens, times the
+// focal lengths. The image is -B / D past that lens, and its magnification is A - B * C / D.
+test "an object's image is the one that the train's matrix gives" (lenses: ShortTrain) {
+  var train = List<ThinLens>(), position = -20, a = 1, b = 0, c = 0, d = 1, scale = 1
+  for (spacing, focal_length) in lenses {
+    position += spacing
+    train.push(ThinLens { position, focal_length })
+    a += spacing * c
+    b += spacing * d
+    c = c * focal_length - a
+    d = d * focal_length - b
+    a *= focal_length
+    b *= focal_length
+    scale *= focal_length
+  }
+
+  if train.is_empty() { return }
+  image = object_image(-20, train)
+  expect (image is none) == (d == 0)
+  some(found) = image else return
+  height = Integer.from_int(a).mul_int(d).sub(Integer.from_int(b).mul_int(c))
+  divisor = Integer.from_int(d).mul_int(scale)
+  expect found.position
+    == Integer.from_int(position * d - b).div_rounded(Integer.from_int(d), :half_even)
+  expect found.is_real == (b.sign() * d.sign() <= 0)
+  expect found.is_upright == (height.sign() == divisor.sign())
+  expect found.thousandths == height.mul_int(1000).div_rounded(divisor, :half_even)?.abs()
+}
