@@ -125,6 +125,11 @@ pub fn Bench.train(self) -> List<ThinLens> {
   })
 }
 
+// Returns none if the bench has no object.
+pub fn Bench.object_position(self) -> Int? {
+  if @setup.object is none { none } else { @positions[0] }
+}
+
 // Parks all the carriages at once, so it's never refused, wherever they are.
 pub fn Bench.park(edit self) {
   claim every i, position in @positions { position == @setup.carriage(i).park_um }

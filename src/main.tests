@@ -336,12 +336,13 @@ test "the server doesn't start with a bad object or screen, and says why" with s
 test "the object and the screen are moved, refused and logged as a lens is" with scenarios {
   with_server(lit_rail(telescope().lenses), () => {
     since = checkpoint()
-    parked = "object=10 a=100 b=200 screen=990 | image 240\n"
+    parked = "object=10 a=100 b=200 screen=990 | image 240 | object-image 264 real inverted 0.400\n"
     expect send("ann", "move object 500\n") == "refused blocked-by a | {parked}"
     expect send("ann", "move b 960\n") == "refused blocked-by screen | {parked}"
     expect send("ann", "move screen 1001\n") == "refused outside-travel 0 1000 | {parked}"
     expect send("ann", "move screen 300\n") == "ok | {parked.replace("990", "300")}"
-    expect send("bob", "move object 50\n") == "ok | object=50 a=100 b=200 screen=300 | image 240\n"
+    expect send("bob", "move object 50\n")
+      == "ok | object=50 a=100 b=200 screen=300 | image 240 | object-image 273 real inverted 0.545\n"
     expect send("ann", "park\n") == "ok | {parked}"
     expect since.log_lines() == [
       `info: move refused lens="object" target_um=500 blocked_by="a"`,
@@ -367,6 +368,30 @@ fn object_but_no_screen() -> Setup { Setup { ..lit_rail([lens("screen", 160)]), 
 
 test "on a bench with an object but no screen, a lens may be named screen" with scenarios {
   with_server(object_but_no_screen(), () => {
-    expect send("ann", "move screen 210\n") == "ok | object=10 screen=210 | image 310\n"
+    expect send("ann", "move screen 210\n")
+      == "ok | object=10 screen=210 | image 310 | object-image 410 real inverted 1.000\n"
+  })
+}
+
+test "a magnification always has three decimals" with scenarios {
+  (object, image) = each(
+    (-200_000, "1100 real inverted 0.000"),
+    (-19_100, "1100 real inverted 0.005"),  // a tie, at 1100.5
+    (-1100, "1105 real inverted 0.050"),
+    (899, "11100 real inverted 100.000"),
+    (903, "-2233 virtual upright 33.333"),
+    (900, "infinity"),
+  )
+  setup = Setup { ..lit_rail([lens("a", 1000)]), travel_min_um: -200_000, screen: none }
+  with_server(setup, () => {
+    expect send("ann", "move object {object}\n")
+      == "ok | object={object} a=1000 | image 1100 | object-image {image}\n"
+  })
+}
+
+test "an error's reply has the object's image too" with scenarios {
+  with_server(object_but_no_screen(), () => {
+    expect send("ann", "move a 500\n")
+      == "error unknown-lens | object=10 screen=160 | image 260 | object-image 460 real inverted 2.000\n"
   })
 }

@@ -1,6 +1,7 @@
 // The text of requests and replies, which README.md describes.
+import big { Integer }
 import ./bench { Bench }
-import ./optics
+import ./optics { Image }
 import ./owner { Answer, Request }
 
 // Returns none if the line isn't a command.
@@ -35,7 +36,8 @@ pub fn format_reply(answer: Answer) -> Text {
   claim is_reply_for(answer, result)
   claim not result.has('\n')  // A second line would be taken for the reply to the next command.
 
-  "{format_outcome(answer)} | {format_positions(answer.bench)} | image {format_image(answer.bench)}"
+  bench = answer.bench
+  "{format_outcome(answer)} | {format_positions(bench)} | image {format_image(bench)}{format_object_part(bench)}"
 }
 
 fn format_outcome(answer: Answer) -> Text {
@@ -67,12 +69,32 @@ fn format_image(bench: Bench) -> Text {
   }
 }
 
+fn format_object_part(bench: Bench) -> Text {
+  claim is_object_part(bench, result)
+
+  object = bench.object_position() else return ""
+  image = optics.object_image(object, bench.train()) else return " | object-image infinity"
+  " | object-image {format_object_image(image)}"
+}
+
+fn format_object_image(image: Image) -> Text {
+  claim result == object_image_words(image)
+
+  kind = if image.is_real { "real" } else { "virtual" }
+  way_up = if image.is_upright { "upright" } else { "inverted" }
+  size = image.thousandths.div_rem_floor(Integer.from_int(1000)) else panic("1000 isn't 0")
+  decimals = size.remainder.to_int() else panic("a remainder is under 1000")
+  "{image.position} {kind} {way_up} {size.quotient}.{decimals.zero_pad(3)}"
+}
+
 // Whether `reply` gives the answer's outcome, the position of each carriage on the answer's bench,
-// and the image plane for those same positions.
+// and the images for those same positions.
 pub spec fn is_reply_for(answer: Answer, reply: [u8]) -> Bool {
   bench = answer.bench
   start = outcome_words(answer) + " | " + position_words(bench).join(" ") + " | image "
-  reply.starts_with(start) and is_image_word(bench, reply[start.size..])
+  reply.starts_with(start) and any end in start.size..=reply.size {
+    is_image_word(bench, reply[start.size..end]) and is_object_part(bench, reply[end..])
+  }
 }
 
 spec fn outcome_words(answer: Answer) -> [u8] {
@@ -99,4 +121,27 @@ spec fn is_image_word(bench: Bench, word: [u8]) -> Bool {
   } else {
     parsed_int(word) is some(position) and optics.has_image_at(bench.train(), position)
   }
+}
+
+spec fn is_object_part(bench: Bench, part: [u8]) -> Bool {
+  object = bench.positions[0]
+  if bench.setup.object is none {
+    part.is_empty()
+  } else if optics.leaves_parallel(object, bench.train()) {
+    part == " | object-image infinity"
+  } else {
+    any image: Image {
+      optics.is_object_image(object, bench.train(), image)
+        and part == " | object-image " + object_image_words(image)
+    }
+  }
+}
+
+spec fn object_image_words(image: Image) -> [u8] {
+  signed_decimal(image.position.value())
+    + (if image.is_real { " real" } else { " virtual" })
+    + (if image.is_upright { " upright " } else { " inverted " })
+    + signed_decimal(image.thousandths.value().floor_div(1000))
+    + "."
+    + zero_padded(image.thousandths.value().floor_mod(1000), 3)
 }
