@@ -130,6 +130,11 @@ pub fn Bench.object_position(self) -> Int? {
   if @setup.object is none { none } else { @positions[0] }
 }
 
+// Returns none if the bench has no screen.
+pub fn Bench.screen_index(self) -> Size? {
+  if @setup.screen is none { none } else { @positions.size - 1 }
+}
+
 // Parks all the carriages at once, so it's never refused, wherever they are.
 pub fn Bench.park(edit self) {
   claim every i, position in @positions { position == @setup.carriage(i).park_um }

@@ -2,9 +2,10 @@
 import logging
 import server/mailbox
 import ./bench { Bench, Refusal }
+import ./optics { Image }
 
-pub type Request = layout | park | move(name: Text, target: Int)
-pub type Outcome = done | refused(Refusal) | unknown_lens
+pub type Request = layout | park | focus | move(name: Text, target: Int)
+pub type Outcome = done | refused(Refusal) | no_real_image | unknown_lens | no_screen
 
 // `bench` is a copy from just after the request, and all that a reply shows has to come from it.
 // No other module can make or change an Answer.
@@ -39,7 +40,9 @@ spec fn is_right_answer(before: Bench, request: Request, answer: Answer) -> Bool
   after.setup == before.setup and match request {
     :layout => answer.outcome is :done and after == before
     :park => answer.outcome is :done and after.positions == before.setup.parked_positions()
+    :focus => is_right_focus(before, answer.outcome, after)
     :move(name, target) => match answer.outcome {
+      :no_real_image | :no_screen => false
       :unknown_lens => before.find(name) is none and after == before
       :refused(refusal) => before.find(name) is some(index)
         and before.is_right_verdict(index, target, refusal)
@@ -50,6 +53,30 @@ spec fn is_right_answer(before: Bench, request: Request, answer: Answer) -> Bool
           position
             == if before.setup.carriage(i).name == name { target } else { before.positions[i] }
         }
+    }
+  }
+}
+
+// Whether `outcome` and `after` are what the rules say about a focus, however far off the image is.
+spec fn is_right_focus(before: Bench, outcome: Outcome, after: Bench) -> Bool {
+  (object, screen) = (before.positions[0], before.positions.size - 1)
+  if before.setup.screen is none { return outcome is :no_screen and after == before }
+  if optics.leaves_parallel(object, before.train()) {
+    return outcome is :no_real_image and after == before
+  }
+
+  any image: Image {
+    target = image.position.value()
+    optics.is_object_image(object, before.train(), image) and match outcome {
+      :no_real_image => not image.is_real and after == before
+      :refused(refusal) =>
+        image.is_real and before.is_right_verdict(screen, target, refusal) and after == before
+      :done => image.is_real
+        and before.is_right_verdict(screen, target, none)
+        and every i, position in after.positions {
+          position == if i == screen { target } else { before.positions[i] }
+        }
+      :unknown_lens | :no_screen => false
     }
   }
 }
@@ -66,21 +93,50 @@ fn carry_out(edit bench: Bench, request: Request) -> Outcome {
       bench.park()
       :done
     }
+    :focus => focus(edit bench)
     :move(name, target) => {
       index = bench.find(name) else return :unknown_lens
       refusal = bench.move(index, target) else return :done
-      log_refusal(bench, name, target, refusal)
+      logging.info("move refused", [
+        ("lens", "{name}"),
+        ("target_um", "{target}"),
+        cause(bench, refusal),
+      ])
       :refused(refusal)
     }
   }
 }
 
-fn log_refusal(bench: Bench, name: Str, target: Int, refusal: Refusal) {
-  cause: (LogLine, LogLine) = match refusal {
+fn focus(edit bench: Bench) -> Outcome {
+  claim is_right_focus(old bench, result, bench)
+
+  screen = bench.screen_index() else return :no_screen
+  object = bench.object_position() else panic("a bench with a screen has an object")
+  image = optics.object_image(object, bench.train()) else return no_real_image("infinity")
+  if not image.is_real { return no_real_image("virtual") }
+
+  // A real image is never behind the last lens. So one that's beyond 64 bits is past the screen and
+  // the end of the rail, with nothing in the way.
+  target = image.position.to_int() else {
+    logging.info("focus refused", [cause(bench, :outside_travel)])
+    return :refused(:outside_travel)
+  }
+
+  refusal = bench.move(screen, target) else return :done
+  logging.info("focus refused", [("target_um", "{target}"), cause(bench, refusal)])
+  :refused(refusal)
+}
+
+fn no_real_image(reason: LogLine) -> Outcome {
+  logging.info("focus refused", [("no_real_image", reason)])
+  :no_real_image
+}
+
+// Returns the log's field for a refusal.
+fn cause(bench: Bench, refusal: Refusal) -> (LogLine, LogLine) {
+  match refusal {
     :blocked_by(blocker) => ("blocked_by", "{bench.setup.carriage(blocker).name}")
     :outside_travel =>
       ("outside_travel", "{bench.setup.travel_min_um}..{bench.setup.travel_max_um}")
   }
-
-  logging.info("move refused", [("lens", "{name}"), ("target_um", "{target}"), cause])
 }

@@ -15,6 +15,7 @@ pub fn parse_request(line: [u8]) -> Request? {
   match (try line.utf8()).words().list() {
     ["layout"] => :layout
     ["park"] => :park
+    ["focus"] => :focus
     ["move", lens, target] => :move(lens, try target.to_int())
     else => none
   }
@@ -26,6 +27,7 @@ pub spec fn is_line_for(request: Request, line: [u8]) -> Bool {
   is_utf8(line) and match request {
     :layout => words.size == 1 and words[0] == "layout"
     :park => words.size == 1 and words[0] == "park"
+    :focus => words.size == 1 and words[0] == "focus"
     :move(lens, target) =>
       words.size == 3 and words[0] == "move" and words[1] == lens and parsed_int(words[2]) == target
   }
@@ -49,7 +51,9 @@ fn format_outcome(answer: Answer) -> Text {
     :refused(:blocked_by(blocker)) => "refused blocked-by {setup.carriage(blocker).name}"
     :refused(:outside_travel) =>
       "refused outside-travel {setup.travel_min_um} {setup.travel_max_um}"
+    :no_real_image => "refused no-real-image"
     :unknown_lens => "error unknown-lens"
+    :no_screen => "error no-screen"
   }
 }
 
@@ -106,7 +110,9 @@ spec fn outcome_words(answer: Answer) -> [u8] {
       + signed_decimal(setup.travel_min_um)
       + " "
       + signed_decimal(setup.travel_max_um)
+    :no_real_image => "refused no-real-image"
     :unknown_lens => "error unknown-lens"
+    :no_screen => "error no-screen"
   }
 }
 
