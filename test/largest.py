@@ -1,5 +1,5 @@
 #!/usr/bin/env python3
-"""Runs the built server on real sockets, with the largest bench and a crowd of students.
+"""Runs the built server on real sockets, with the largest benches and a crowd of students.
 
 Every reply is checked against the thin lens equation, in exact fractions.
 """
@@ -8,6 +8,7 @@ import os
 import socket
 import subprocess
 from concurrent.futures import ThreadPoolExecutor
+from contextlib import contextmanager
 from fractions import Fraction
 from functools import lru_cache
 
@@ -18,19 +19,62 @@ FOCAL_LENGTHS = [LOWEST + i if i % 3 == 0 else HIGHEST - i for i in range(100)]
 PARKED = tuple((i - 50) * 2**57 for i in range(100))
 
 
-@lru_cache(maxsize=None)
-def describe(positions):
-    image = None  # at infinity
-    for position, focal_length in zip(positions, FOCAL_LENGTHS):
-        if image != position:
-            vergence = Fraction(1, focal_length) + (0 if image is None else 1 / (image - position))
-            image = None if vergence == 0 else position + 1 / vergence
-    layout = " ".join(f"{name}={position}" for name, position in zip(NAMES, positions))
-    return f"{layout} | image {'infinity' if image is None else round(image)}"
+class Bench:
+    """`parked` has a place for each lens, or for the object and the screen as well."""
+
+    def __init__(self, focal_lengths, parked, width=2**55 + 1, clearance=2**55):
+        self.focal_lengths, self.parked = focal_lengths, tuple(parked)
+        self.width, self.clearance = width, clearance
+        self.is_lit = len(parked) > len(NAMES)
+        self.names = ["object", *NAMES, "screen"] if self.is_lit else NAMES
+
+    def file(self):
+        file = {"travel_min_um": LOWEST, "travel_max_um": HIGHEST, "clearance_um": self.clearance}
+        for name, position in zip(self.names, self.parked):
+            file[name] = {"width_um": self.width, "park_um": position}
+        lenses = [
+            {"name": name, "focal_length_um": focal_length, **file.pop(name)}
+            for name, focal_length in zip(NAMES, self.focal_lengths)
+        ]
+        return {**file, "lenses": lenses}
+
+    def image_plane(self, lenses):
+        image = None  # at infinity
+        for position, focal_length in zip(lenses, self.focal_lengths):
+            if image != position:
+                arriving = 0 if image is None else 1 / (image - position)
+                vergence = arriving + Fraction(1, focal_length)
+                image = None if vergence == 0 else position + 1 / vergence
+        return "infinity" if image is None else round(image)
+
+    @lru_cache(maxsize=None)
+    def object_image(self, positions):
+        """Returns its position and its magnification. No light on these benches is parallel."""
+        image, magnification = Fraction(positions[0]), Fraction(1)
+        for position, focal_length in zip(positions[1:-1], self.focal_lengths):
+            before = position - image
+            after = 1 / (Fraction(1, focal_length) - 1 / before)
+            image, magnification = position + after, magnification * -after / before
+        return image, magnification
+
+    @lru_cache(maxsize=None)
+    def describe(self, positions):
+        layout = " ".join(f"{name}={position}" for name, position in zip(self.names, positions))
+        if not self.is_lit:
+            return f"{layout} | image {self.image_plane(positions)}"
+        image, magnification = self.object_image(positions)
+        kind = "real" if image >= positions[-2] else "virtual"
+        way_up = "upright" if magnification > 0 else "inverted"
+        whole, decimals = divmod(round(1000 * abs(magnification)), 1000)
+        return (
+            f"{layout} | image {self.image_plane(positions[1:-1])}"
+            f" | object-image {round(image)} {kind} {way_up} {whole}.{decimals:03}"
+        )
 
 
 class Student:
-    def __init__(self):
+    def __init__(self, bench):
+        self.bench = bench
         self.socket = socket.create_connection(("127.0.0.1", PORT), timeout=60)
         self.replies = self.socket.makefile()
 
@@ -41,7 +85,7 @@ class Student:
         """Returns the next reply's status and positions."""
         status, rest = self.replies.readline().rstrip("\n").split(" | ", 1)
         positions = tuple(int(word.split("=")[1]) for word in rest.split(" | ")[0].split())
-        assert rest == describe(positions), rest
+        assert rest == self.bench.describe(positions), rest
         return status, positions
 
     def ask(self, command):
@@ -49,59 +93,95 @@ class Student:
         return self.receive()
 
 
-def check_extremes():
-    student = Student()
-    assert student.ask("layout") == ("ok", PARKED)
-    assert student.ask(f"move {NAMES[0]} {HIGHEST}") == (f"refused blocked-by {NAMES[1]}", PARKED)
-    assert student.ask(f"move {NAMES[0]} {LOWEST}") == ("ok", (LOWEST, *PARKED[1:]))
-    assert student.ask(f"move {NAMES[99]} {HIGHEST}") == ("ok", (LOWEST, *PARKED[1:99], HIGHEST))
-    assert student.ask("park") == ("ok", PARKED)
+def check_extremes(bench):
+    student, names, parked = Student(bench), bench.names, bench.parked
+    assert student.ask("layout") == ("ok", parked)
+    assert student.ask(f"move {names[0]} {HIGHEST}") == (f"refused blocked-by {names[1]}", parked)
+    assert student.ask(f"move {names[0]} {LOWEST}") == ("ok", (LOWEST, *parked[1:]))
+    assert student.ask(f"move {names[-1]} {HIGHEST}") == ("ok", (LOWEST, *parked[1:-1], HIGHEST))
+    assert student.ask("park") == ("ok", parked)
 
 
-def check_crowd():
-    """Each student nudges a different lens, so the nth move's reply has to show n nudges."""
-    students = [Student() for _ in NAMES]
-    for student, name, position in zip(students, NAMES, PARKED):
+def check_crowd(bench):
+    """Each student nudges a different carriage, so the nth move's reply has to show n nudges."""
+    students, parked = [Student(bench) for _ in bench.names], bench.parked
+    for student, name, position in zip(students, bench.names, parked):
         student.send(f"move {name} {position + 1}")
     nudged = []
-    for lens, student in enumerate(students):
+    for carriage, student in enumerate(students):
         status, positions = student.receive()
-        assert status == "ok" and positions[lens] == PARKED[lens] + 1
-        nudged.append({i for i in range(100) if positions[i] != PARKED[i]})
+        assert status == "ok" and positions[carriage] == parked[carriage] + 1
+        nudged.append({i for i in range(len(parked)) if positions[i] != parked[i]})
     nudged.sort(key=len)
     assert all(earlier < later for earlier, later in zip(nudged, nudged[1:]))
 
 
-def check_flood():
+def check_flood(bench, command, reply):
     """A student who sends a lot and reads nothing holds up nobody, and loses no reply."""
-    flooder, count = Student(), 5000
-    assert flooder.ask("park") == ("ok", PARKED)
+    flooder, count = Student(bench), 5000
+    assert flooder.ask("park") == ("ok", bench.parked)
     with ThreadPoolExecutor() as pool:
-        sending = pool.submit(flooder.send, "layout", count)
-        other = Student()
+        sending = pool.submit(flooder.send, command, count)
+        other = Student(bench)
         for _ in range(200):
-            assert other.ask("layout") == ("ok", PARKED)
+            assert other.ask(command) == reply
         for _ in range(count):
-            assert flooder.receive() == ("ok", PARKED)
+            assert flooder.receive() == reply
         sending.result()
 
 
-with open("bench.json", "w") as file:
-    lenses = [
-        {"name": name, "focal_length_um": focal_length, "width_um": 2**55 + 1, "park_um": position}
-        for name, focal_length, position in zip(NAMES, FOCAL_LENGTHS, PARKED)
-    ]
-    rail = {"travel_min_um": LOWEST, "travel_max_um": HIGHEST, "clearance_um": 2**55}
-    json.dump({**rail, "lenses": lenses}, file)
+def focused(bench, positions):
+    return (*positions[:-1], round(bench.object_image(positions)[0]))
 
-command = [os.environ["PROGRAM"], "--listen", f"127.0.0.1:{PORT}", "--bench", "bench.json"]
-server = subprocess.Popen(command, stdout=subprocess.PIPE, text=True)
-try:
-    assert server.stdout.readline() == f"listening on 127.0.0.1:{PORT}\n"
-    check_extremes()
-    check_crowd()
-    check_flood()
-    server.terminate()
-    assert server.wait(timeout=20) == 0
-finally:
-    server.kill()
+
+def check_crowd_focusing(bench):
+    """Each student moves a lens and focuses, while the others' moves keep shifting the image."""
+    students = [Student(bench) for _ in NAMES]
+    assert students[0].ask("park") == ("ok", bench.parked)
+    for student, name, position in zip(students, NAMES, bench.parked[1:]):
+        student.send(f"move {name} {position + 2**40}\nfocus")
+    for student in students:
+        assert student.receive()[0] == "ok"
+        status, positions = student.receive()
+        assert status == "ok" and positions == focused(bench, positions)
+
+
+def microscope():
+    """Each lens has its object a micrometre outside its focal point, and magnifies 2^27 times. The
+    last throws the image 2^80 micrometres."""
+    focal_lengths, parked, image = [2**27] * 99 + [2**40], [0], 0
+    for focal_length in focal_lengths:
+        parked.append(image + focal_length + 1)
+        image = parked[-1] + focal_length * (focal_length + 1)
+    return Bench(focal_lengths, [*parked, HIGHEST], width=1, clearance=0)
+
+
+@contextmanager
+def serving(bench):
+    with open("bench.json", "w") as file:
+        json.dump(bench.file(), file)
+    command = [os.environ["PROGRAM"], "--listen", f"127.0.0.1:{PORT}", "--bench", "bench.json"]
+    server = subprocess.Popen(command, stdout=subprocess.PIPE, text=True)
+    try:
+        assert server.stdout.readline() == f"listening on 127.0.0.1:{PORT}\n"
+        yield bench
+        server.terminate()
+        assert server.wait(timeout=20) == 0
+    finally:
+        server.kill()
+
+
+with serving(Bench(FOCAL_LENGTHS, PARKED)) as plain:
+    check_extremes(plain)
+    check_crowd(plain)
+    check_flood(plain, "layout", ("ok", PARKED))
+
+# The last lens is strong enough to put a real image on the rail.
+with serving(Bench([*FOCAL_LENGTHS[:-1], 2**58], (-51 * 2**57, *PARKED, 50 * 2**57))) as lit:
+    check_extremes(lit)
+    check_crowd(lit)
+    check_crowd_focusing(lit)
+    check_flood(lit, "focus", ("ok", focused(lit, lit.parked)))
+
+with serving(microscope()) as far:
+    assert Student(far).ask("focus") == (f"refused outside-travel {LOWEST} {HIGHEST}", far.parked)
