@@ -1,6 +1,6 @@
 // Finds images by tracing a ray through thin lenses. The arithmetic is exact, since any rounding
 // along the way could turn an afocal train's infinity into a huge number.
-import big { Integer }
+import big { Integer, Nat }
 import ./setup { FocalLength }
 
 pub data ThinLens { position: Int, focal_length: FocalLength }
@@ -63,8 +63,13 @@ fn Ray.height_at(self, position: Int) -> Integer { @intercept.add(@slope.mul_int
 // Returns where the ray crosses the axis, which it never does if its slope is 0.
 fn Ray.crossing(self) -> Integer? { nearest_quotient(@intercept.neg(), @slope) }
 
-fn Ray.through(self, train: [ThinLens]) -> Ray {
-  spec source = Point { top: @intercept.value(), height: 1, bottom: -@slope.value() }
+fn Ray.through(take self, train: [ThinLens]) -> Ray {
+  spec source = Point {
+    top: (old self).intercept.value(),
+    height: 1,
+    bottom: -(old self).slope.value(),
+  }
+
   claim result.intercept.value() == exact_image_of(source, train).top
   claim result.slope.value() == -exact_image_of(source, train).bottom
 
@@ -101,8 +106,8 @@ fn nearest_quotient(top: Integer, bottom: Integer) -> Integer? {
   division = try top.magnitude.long_div_rem(bottom.magnitude)
   versus_half = division.remainder.add(division.remainder).compare(bottom.magnitude)
   rounds_up = versus_half > 0 or (versus_half == 0 and division.quotient.is_odd())
-  size = division.quotient.to_integer().add_int(if rounds_up { 1 } else { 0 })
-  if top.negative == bottom.negative { size } else { size.neg() }
+  size = if rounds_up { division.quotient.add(Nat.from_u64(1)) } else { take division.quotient }
+  Integer.from_sign_and_magnitude(top.negative != bottom.negative, size)
 }
 
 pub spec fn is_afocal(train: [ThinLens]) -> Bool { exact_image(train).bottom == 0 }
