@@ -78,8 +78,14 @@ pub fn Bench.new(setup: Setup) -> Bench fails SetupError {
 
   positions = setup.parked_positions()
   for index, position in positions {
+    invariant every i in 0..index {
+      every earlier in 0..i { setup.carriage(earlier).name != setup.carriage(i).name }
+    }
+
     (name, is_lens) = (setup.carriage(index).name, setup.is_lens(index))
     for earlier in 0..index {
+      invariant every i in 0..earlier { setup.carriage(i).name != name }
+
       if setup.carriage(earlier).name != name { continue }
       if is_lens and setup.is_lens(earlier) { fail SetupError.repeated_name(name) }
       fail SetupError.reserved_name(name)

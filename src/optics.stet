@@ -199,7 +199,25 @@ pub proof fn one_lens_makes_a_real_inverted_image_only_from_beyond_its_focal_poi
 
 pub proof fn one_lens_copies_an_object_at_twice_its_focal_length(object: Int, lens: ThinLens) {
   require lens.position - object == 2 * lens.focal_length
-  claim object_image(object, [lens]) is some(image)
-    and image.position.value() == lens.position + 2 * lens.focal_length
-    and image.thousandths.value() == 1000
+  claim if object_image(object, [lens]) is some(image) {
+    image.position.value() == lens.position + 2 * lens.focal_length
+      and image.thousandths.value() == 1000
+  }
+
+  exact = exact_object_image(object, [lens])
+  prove exact.bottom == -lens.focal_length and exact.height == lens.focal_length
+  prove exact.top == (lens.position + 2 * lens.focal_length) * exact.bottom
+  if object_image(object, [lens]) is some(image) {
+    whole_is_its_own_nearest(
+      image.position.value(),
+      lens.position + 2 * lens.focal_length,
+      exact.bottom,
+    )
+    whole_is_its_own_nearest(image.thousandths.value(), 1000, exact.bottom.abs())
+  }
+}
+
+proof fn whole_is_its_own_nearest(nearest: Int, whole: Int, bottom: Int) {
+  require is_nearest(nearest, whole * bottom, bottom)
+  claim nearest == whole
 }

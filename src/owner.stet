@@ -110,6 +110,10 @@ fn carry_out(edit bench: Bench, request: Request) -> Outcome {
 fn focus(edit bench: Bench) -> Outcome {
   claim is_right_focus(old bench, result, bench)
 
+  // Whatever the image, a student's focus never disturbs the lenses or the object.
+  claim bench.train() == (old bench).train()
+  claim bench.object_position() == (old bench).object_position()
+
   screen = bench.screen_index() else return :no_screen
   object = bench.object_position() else panic("a bench with a screen has an object")
   image = optics.object_image(object, bench.train()) else return no_real_image("infinity")

@@ -66,5 +66,30 @@ pub fn Setup.is_lens(self, index: Int) -> Bool {
 }
 
 pub fn Setup.parked_positions(self) -> List<Int> {
+  claim result.size == @carriage_count()
+  claim every index, position in result { position == @carriage(index).park_um }
+
   List.filled_by(@carriage_count(), index => @carriage(index).park_um)
+}
+
+// The rules for moving and their claims both go by `carriage`, so this ties it to the bench file.
+pub proof fn carriages_are_in_rail_order(setup: Setup) {
+  spec objects = if setup.object is none { 0 } else { 1 }
+  spec screens = if setup.screen is none { 0 } else { 1 }
+  claim setup.carriage_count() == objects + setup.lenses.size + screens
+  claim setup.first_lens() == objects
+  claim if setup.object is some(object) {
+    first = setup.carriage(0)
+    first.name == "object" and first.width_um == object.width_um and first.park_um == object.park_um
+  }
+
+  claim every i, lens in setup.lenses {
+    held = setup.carriage(objects + i)
+    held.name == lens.name and held.width_um == lens.width_um and held.park_um == lens.park_um
+  }
+
+  claim if setup.screen is some(screen) {
+    last = setup.carriage(objects + setup.lenses.size)
+    last.name == "screen" and last.width_um == screen.width_um and last.park_um == screen.park_um
+  }
 }
