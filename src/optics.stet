@@ -205,14 +205,8 @@ pub proof fn one_lens_copies_an_object_at_twice_its_focal_length(object: Int, le
   }
 
   exact = exact_object_image(object, [lens])
-  prove exact.bottom == -lens.focal_length and exact.height == lens.focal_length
   prove exact.top == (lens.position + 2 * lens.focal_length) * exact.bottom
   if object_image(object, [lens]) is some(image) {
-    whole_is_its_own_nearest(
-      image.position.value(),
-      lens.position + 2 * lens.focal_length,
-      exact.bottom,
-    )
     whole_is_its_own_nearest(image.thousandths.value(), 1000, exact.bottom.abs())
   }
 }

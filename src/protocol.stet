@@ -39,11 +39,19 @@ pub fn format_reply(answer: Answer) -> Text {
   claim not result.has('\n')  // A second line would be taken for the reply to the next command.
 
   bench = answer.bench
-  "{format_outcome(answer)} | {format_positions(bench)} | image {format_image(bench)}{format_object_part(bench)}"
+  (image, object_part) = (format_image(bench), format_object_part(bench))
+  reply = "{format_outcome(answer)} | {format_positions(bench)} | image {image}{object_part}"
+
+  // This is where `is_reply_for` finds the image plane's end.
+  spec end = reply.size - object_part.size
+  prove reply.bytes[end - image.size..end] == image and reply.bytes[end..] == object_part
+
+  reply
 }
 
 fn format_outcome(answer: Answer) -> Text {
   claim result == outcome_words(answer)
+  claim not result.has('\n')
 
   setup = answer.bench.setup
   match answer.outcome {
@@ -59,6 +67,7 @@ fn format_outcome(answer: Answer) -> Text {
 
 fn format_positions(bench: Bench) -> Text {
   claim result == position_words(bench).join(" ")
+  claim not result.has('\n')
 
   positions = bench.positions
   List.filled_by(positions.size, i => "{bench.setup.carriage(i).name}={positions[i]}").join(" ")
@@ -66,6 +75,7 @@ fn format_positions(bench: Bench) -> Text {
 
 fn format_image(bench: Bench) -> Text {
   claim is_image_word(bench, result)
+  claim not result.has('\n')
 
   match optics.image_plane(bench.train()) {
     :at(position) => "{position}"
@@ -75,6 +85,7 @@ fn format_image(bench: Bench) -> Text {
 
 fn format_object_part(bench: Bench) -> Text {
   claim is_object_part(bench, result)
+  claim not result.has('\n')
 
   object = bench.object_position() else return ""
   image = optics.object_image(object, bench.train()) else return " | object-image infinity"
@@ -83,6 +94,7 @@ fn format_object_part(bench: Bench) -> Text {
 
 fn format_object_image(image: Image) -> Text {
   claim result == object_image_words(image)
+  claim not result.has('\n')
 
   kind = if image.is_real { "real" } else { "virtual" }
   way_up = if image.is_upright { "upright" } else { "inverted" }
