@@ -1,17 +1,17 @@
 # Shared motor bench server
 
-A TCP server that lets several students move the lenses on one optical rail at once. It refuses a move that would make carriages collide, and replies with every lens's position and the image plane of the whole train.
+A TCP server that lets several students move the lenses on one optical rail at once. It refuses a move that would make carriages collide, and replies with every lens's position and the image plane of the whole train. A bench may also have a lit object, and a screen to catch its image on.
 
 ## Running it
 
     stet build
     tmp/main --listen 127.0.0.1:9000 --bench bench.json
 
-There's no sign-in, so anyone who can reach the address can move lenses. The positions are kept in memory, and every lens starts parked. Refused moves are logged to standard error, with the blocking lens. Nothing limits how many, so cap the log's size if you keep it in a file.
+There's no sign-in, so anyone who can reach the address can move lenses. The positions are kept in memory, and every carriage starts parked. Each refused `move` or `focus` is logged to standard error, with the blocking carriage or other cause. Nothing limits how many, so cap the log's size if you keep it in a file.
 
 ## For students
 
-Connect with any TCP client, and send one command on each line: `layout`, `move LENS POSITION` or `park`. A position is that of a lens's centre, in whole micrometres. With the sample bench.json:
+Connect with any TCP client, and send one command on each line: `layout`, `move NAME POSITION`, `park` or `focus`. A position is that of a carriage's centre, in whole micrometres. With the sample bench.json:
 
     > layout
     ok | objective=100000 eyepiece=200000 | image 240000
@@ -28,6 +28,43 @@ Connect with any TCP client, and send one command on each line: `layout`, `move 
 
 The image plane is for parallel light that enters from the rail's low end, and is `infinity` if the train is afocal. Otherwise it's a position on the rail's scale, to the nearest micrometre, with a tie going to the even one. It may be virtual, off the rail, or even too large for 64 bits.
 
+### Imaging an object onto a screen
+
+Start the server with `--bench imaging.json`. That bench has two more carriages, `object` and `screen`, which move, park and block as a lens does, but don't bend light. Its lenses a and b have focal lengths of 100 mm and 200 mm. `focus` moves the screen to the object's image:
+
+    > layout
+    ok | object=0 a=300000 b=850000 screen=1900000 | image 1210000 | object-image 1250000 real upright 0.500
+    > focus
+    ok | object=0 a=300000 b=850000 screen=1250000 | image 1210000 | object-image 1250000 real upright 0.500
+
+Check that with 1/s + 1/s' = 1/f, a lens at a time. The first lens's image is the second's object.
+
+| Lens | f | s | s' | Image at | Magnification, -s'/s |
+|-|-|-|-|-|-|
+| a, at 300 mm | 100 mm | 300 mm | 150 mm | 450 mm | -0.5 |
+| b, at 850 mm | 200 mm | 400 mm | 400 mm | 1250 mm | -1 |
+
+The two inversions cancel, so the image is upright and half as high as the object. Now move the object, and predict the image before you look. The screen doesn't follow until you focus again, and can't catch a virtual image:
+
+    > move object 100000
+    ok | object=100000 a=300000 b=850000 screen=1250000 | image 1210000 | object-image 1316667 real upright 1.333
+    > focus
+    ok | object=100000 a=300000 b=850000 screen=1316667 | image 1210000 | object-image 1316667 real upright 1.333
+    > move b 600000
+    ok | object=100000 a=300000 b=600000 screen=1316667 | image infinity | object-image 400000 virtual inverted 2.000
+    > focus
+    refused no-real-image | object=100000 a=300000 b=600000 screen=1316667 | image infinity | object-image 400000 virtual inverted 2.000
+
+`image` is still for parallel light. `object-image` is there on any bench with an object, and gives:
+- The position of the object's image through all the lenses, rounded as the image plane is. The screen has no effect on it.
+- `real` if its exact position is at or past the last lens, and otherwise `virtual`.
+- `upright` or `inverted`, compared with the object.
+- Its height over the object's, to three decimals, with a tie going to the even digit.
+
+If the object's light leaves the last lens exactly parallel, it's just `object-image infinity`. `focus` gets `refused no-real-image` for that, or for a virtual image. Otherwise it's accepted or refused as a move of the screen to that position would be, however far off that is. On a bench with no screen it gets `error no-screen`.
+
+### Connections
+
 Blank lines are ignored. The server closes the connection after four silent hours (sooner if it's full), after a minute's silence partway through a line, once unread replies have backed up for a minute, and after these replies:
 
 | Reply | Why |
@@ -40,41 +77,45 @@ If a connection ends before its reply, the command may have been carried out, so
 
 ## For instructors
 
-Edit [bench.json](bench.json), and restart the server. If the file is wrong, it says why and exits with 2. Every length is in whole micrometres.
+Edit [bench.json](bench.json) or [imaging.json](imaging.json), and restart the server. If the file is wrong, it says why and exits with 2. Every length is in whole micrometres.
 
 | Field | Meaning |
 |-|-|
-| `travel_min_um`, `travel_max_um` | The lowest and highest positions for a lens's centre |
+| `travel_min_um`, `travel_max_um` | The lowest and highest positions for a carriage's centre |
 | `clearance_um` | The gap between two carriages has to be more than this |
 | `lenses` | 1 to 100 lenses, in order from the rail's low end, each with the fields below |
 | `name` | Up to 32 ASCII letters, digits, hyphens or underscores |
 | `focal_length_um` | Negative for a diverging lens, and never 0 |
 | `width_um` | The width of the carriage, which has the lens at its centre |
 | `park_um` | Where the lens starts and parks, within the limits and the clearance |
+| `object` | Optional: a lit object before the first lens, with a `width_um` and a `park_um`. No lens may then be named `object` |
+| `screen` | Optional, and only with an object: a screen after the last lens, with the same two fields. No lens may then be named `screen` |
 
 ## What's proved, and what's tested
 
-Proved, for every bench and every target that fits in 64 bits:
-- Lenses keep their order, stay within the travel limits, and have more than the clearance between their carriages. A setup is accepted exactly when its parked layout is like that and its names differ.
+Proved, for every bench and every `move` whose target fits in 64 bits:
+- The carriages of the object, the lenses and the screen keep that order, stay within the travel limits, and have more than the clearance between them. A setup is accepted exactly when its parked layout is like that and its names differ.
 - A move is refused exactly when it would hit another carriage or leave the limits. If it would hit one, the refusal picks out the neighbour that's in the way.
-- A refused move changes nothing, and an accepted one puts the named lens at its target and moves no other. Parking puts each lens at its parking place.
+- A refused move changes nothing, and an accepted one puts the named carriage at its target and moves no other. Parking puts each at its parking place.
 - The image plane is the thin lens equation's, rounded to the nearest micrometre with a tie going to the even one, and is infinity exactly when the train is afocal.
+- The object's image has the position, the way up and the magnification that the thin lens equation gives, with each number rounded once. It's real exactly when it's at or past the last lens, and is infinity exactly when the object's light leaves parallel.
+- A `focus` is accepted exactly when there's a screen, the image is real, and the screen may move to its rounded position, however far off that is. Then the screen is there, and nothing else has moved. Any other `focus` changes nothing, and its outcome gives the right cause.
 - A line is read as the command that it spells, and is a bad command only if it spells none, or its position doesn't fit in 64 bits.
 - The task that holds the bench takes requests in turn. Each starts from the bench that the previous answer showed, and its answer holds the bench from just after it.
-- A reply is one line. It has its answer's outcome, with the name of the lens that the refusal picked out, then every lens's position, and then the image plane for those same positions.
+- A reply is one line. It has its answer's outcome, with the name of the carriage that the refusal picked out, then every carriage's position, and then the image plane and any object's image for those same positions.
 - A connection passes each command on once, and sends the reply for the answer that comes back before it reads another line. No line gets two replies. It only hangs up once it has refused a bad command, or when a read, a send or the mailbox fails.
 - Checking a setup's parked layout, parsing a command, carrying it out and wording its reply can't panic. That leaves out running out of memory, running out of stack in the big-number library, and a panic in whatever writes the log.
 
 The proofs stop at Stet's libraries: the listener, which moves a connection's bytes and may end it at any point, and the mailbox, which takes a request to the bench's task and brings its answer back. They take the big-number library's own claims as given.
 
-Checked at run time, as the server starts: the limits on the number of lenses, and on each name, focal length, width and clearance.
+Checked at run time, as the server starts: the limits on the number of lenses, and on each name, focal length, width and clearance, and that a screen comes with an object.
 
 Only tested:
-- That the whole server's replies fit a serial order, which also needs the mailbox, and main's starting just one bench. Four simulated students act at once, while some hang up early or the server shuts down, and their replies are checked against an independent model.
-- Reading the bench file, refusing one that's wrong or past those limits, and naming the lens at fault.
+- That the whole server's replies fit a serial order, which also needs the mailbox, and main's starting just one bench. Four simulated students act at once, on a bench with an object and a screen and on one without, while some hang up early or the server shuts down, and their replies are checked against an independent model.
+- Reading the bench file, refusing one that's wrong or past those limits, and naming the carriage at fault.
 - When a connection is closed, and what it's told: the four hours, the two one-minute limits, a line that's too long, a full server, and one machine that hoards connections (test/full.py).
-- The log, shutting down, and the largest bench under a hundred clients and a flood (test/largest.py). Both scripts need Python 3, and test/full.py needs Linux.
+- The log, shutting down, and the largest benches under a hundred clients and a flood (test/largest.py). Both scripts need Python 3, and test/full.py needs Linux.
 
 ## The code
 
-In src/, setup.stet is the bench file, bench.stet has the rules for moving, and optics.stet traces the ray. owner.stet is the one task that holds the bench, talk.stet serves a connection, and protocol.stet has the text. proofs/ holds what the prover saved from its longer searches. [NOTES.md](NOTES.md) lists the rules, and the open questions about the spec.
+In src/, setup.stet is the bench file, bench.stet has the rules for moving, and optics.stet traces the ray. owner.stet is the one task that holds the bench, talk.stet serves a connection, and protocol.stet has the text. proofs/ holds what the prover saved from its longer searches. [NOTES.md](NOTES.md) lists the rules.

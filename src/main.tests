@@ -456,6 +456,15 @@ test "an image is caught on the screen, and each refused focus is logged with it
   })
 }
 
+const readme: [u8] = embed "../README.md"
+
+test "the imaging bench gives the replies that README.md shows" with scenarios {
+  (_, section) = readme.utf8_lossy().cut_text("### Imaging an object")
+  lines = (section else "").lines().filter_map(line => line.strip_prefix("    "))
+  expect lines.size == 12
+  with_bench_file(imaging_bench_file.utf8_lossy(), () => expect_session(lines.join("\n")))
+}
+
 test "the first sample bench has no screen to focus, and no object to move" with scenarios {
   with_bench_file(sample_bench_file.utf8_lossy(), () => {
     since = checkpoint()
