@@ -1,7 +1,7 @@
 # Notes
 
 ## Open questions about the spec
-None.
+- What should `park NAME` do when another carriage is in the way? Its ticket says that the carriage goes to its parking place, that no other moves and that the reply is `ok`, which would then break rule 1. On imaging.json, try `move a 100000`, `move b 200000` and `park a`. For now it's refused as that move would be, with `refused blocked-by b`, and nothing moves.
 
 ## Rules that must always hold
 A carriage holds a lens, the object or the screen.
@@ -14,6 +14,8 @@ A carriage holds a lens, the object or the screen.
 6. A reply's `object-image` is the one for the positions in that reply. It's "infinity" exactly when the object's light leaves the last lens parallel.
 7. When my `focus` is accepted, that reply has the screen at a real `object-image`, and nothing else has moved. A refused one moves nothing.
 8. However many of us act at once, every reply is one that we'd have got by taking turns.
+9. When I park one carriage, no other carriage moves. Mine goes to its parking place, unless that would break rule 1. Then it stays where it is, and I'm told which carriage is in the way.
+10. `park` with no name parks the whole bench, wherever the carriages are.
 
 ## Other rules
 The owner has settled these ten:
@@ -32,6 +34,7 @@ And also:
 - A target that's both past a neighbour and outside the travel limits is reported as blocked by that neighbour, which the carriage would meet first.
 - Whether an image is real goes by its exact position, so one that's just short of the last lens is virtual even if it rounds to that lens's position.
 - A refused `focus` is logged with its cause, and with its target if it has one that fits in 64 bits. `error no-screen` isn't a refusal, and isn't logged.
+- A refused `park NAME` is logged as `park refused`, with the same fields as a refused move, and with no limit either.
 - A lens may be named `object` if the bench has no object, and `screen` if it has no screen. It's then an ordinary lens, which `focus` never moves.
 - A bench file may leave out `object` or `screen`, but is refused if either is `null`.
 - A connection that begins with an HTTP request is closed with no reply, so that a web page can't move a lens.
