@@ -4,7 +4,7 @@ import server/mailbox
 import ./bench { Bench, Refusal }
 import ./optics { Image }
 
-pub type Request = layout | park | focus | move(name: Text, target: Int)
+pub type Request = layout | park | park_one(name: Text) | focus | move(name: Text, target: Int)
 pub type Outcome = done | refused(Refusal) | no_real_image | unknown_lens | no_screen
 
 // `bench` is a copy from just after the request, and all that a reply shows has to come from it.
@@ -40,20 +40,27 @@ spec fn is_right_answer(before: Bench, request: Request, answer: Answer) -> Bool
   after.setup == before.setup and match request {
     :layout => answer.outcome is :done and after == before
     :park => answer.outcome is :done and after.positions == before.setup.parked_positions()
-    :focus => is_right_focus(before, answer.outcome, after)
-    :move(name, target) => match answer.outcome {
-      :no_real_image | :no_screen => false
-      :unknown_lens => before.find(name) is none and after == before
-      :refused(refusal) => before.find(name) is some(index)
-        and before.is_right_verdict(index, target, refusal)
-        and after == before
-      :done => before.find(name) is some(index)
-        and before.is_right_verdict(index, target, none)
-        and every i, position in after.positions {
-          position
-            == if before.setup.carriage(i).name == name { target } else { before.positions[i] }
-        }
+    :park_one(name) => match before.find(name) {
+      none => answer.outcome is :unknown_lens and after == before
+      some(index) => is_right_move(before, index, before.setup.carriage(index).park_um, answer)
     }
+    :focus => is_right_focus(before, answer.outcome, after)
+    :move(name, target) => match before.find(name) {
+      none => answer.outcome is :unknown_lens and after == before
+      some(index) => is_right_move(before, index, target, answer)
+    }
+  }
+}
+
+// Whether `answer` is what the rules say about sending carriage `index` to `target`.
+spec fn is_right_move(before: Bench, index: Int, target: Int, answer: Answer) -> Bool {
+  match answer.outcome {
+    :refused(refusal) => before.is_right_verdict(index, target, refusal) and answer.bench == before
+    :done => before.is_right_verdict(index, target, none)
+      and every i, position in answer.bench.positions {
+        position == if i == index { target } else { before.positions[i] }
+      }
+    :no_real_image | :unknown_lens | :no_screen => false
   }
 }
 
@@ -93,18 +100,32 @@ fn carry_out(edit bench: Bench, request: Request) -> Outcome {
       bench.park()
       :done
     }
+    :park_one(name) => park_one(edit bench, name)
     :focus => focus(edit bench)
     :move(name, target) => {
       index = bench.find(name) else return :unknown_lens
-      refusal = bench.move(index, target) else return :done
-      logging.info("move refused", [
-        ("lens", "{name}"),
-        ("target_um", "{target}"),
-        cause(bench, refusal),
-      ])
-      :refused(refusal)
+      move_or_log(edit bench, index, target, "move refused")
     }
   }
+}
+
+// The other carriages stay put, so one may be in the way, as it may for any move.
+fn park_one(edit bench: Bench, name: Str) -> Outcome {
+  index = bench.find(name) else return :unknown_lens
+  move_or_log(edit bench, index, bench.setup.carriage(index).park_um, "park refused")
+}
+
+// Moves a carriage, or logs `message` with the reason that it can't go there.
+fn move_or_log(edit bench: Bench, index: Int, target: Int, message: LogLine) -> Outcome {
+  require 0 <= index < bench.positions.size
+
+  refusal = bench.move(index, target) else return :done
+  logging.info(message, [
+    ("lens", "{bench.setup.carriage(index).name}"),
+    ("target_um", "{target}"),
+    cause(bench, refusal),
+  ])
+  :refused(refusal)
 }
 
 fn focus(edit bench: Bench) -> Outcome {

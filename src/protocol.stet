@@ -15,6 +15,7 @@ pub fn parse_request(line: [u8]) -> Request? {
   match (try line.utf8()).words().list() {
     ["layout"] => :layout
     ["park"] => :park
+    ["park", name] => :park_one(name)
     ["focus"] => :focus
     ["move", lens, target] => :move(lens, try target.to_int())
     else => none
@@ -27,6 +28,7 @@ pub spec fn is_line_for(request: Request, line: [u8]) -> Bool {
   is_utf8(line) and match request {
     :layout => words.size == 1 and words[0] == "layout"
     :park => words.size == 1 and words[0] == "park"
+    :park_one(name) => words.size == 2 and words[0] == "park" and words[1] == name
     :focus => words.size == 1 and words[0] == "focus"
     :move(lens, target) =>
       words.size == 3 and words[0] == "move" and words[1] == lens and parsed_int(words[2]) == target
