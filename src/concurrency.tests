@@ -54,12 +54,13 @@ const lit = Rig {
 
 const clearance = 4
 
-type Command = layout | park | focus | move(carriage: Int, target: Int)
+type Command = layout | park | park_one(carriage: Int) | focus | move(carriage: Int, target: Int)
 
 fn Rig.line(self, command: Command) -> Text {
   match command {
     :layout => "layout\n"
     :park => "park\n"
+    :park_one(carriage) => "park {@names[carriage]}\n"
     :focus => "focus\n"
     :move(carriage, target) => "move {@names[carriage]} {target}\n"
   }
@@ -71,6 +72,7 @@ fn Rig.reply(self, edit positions: List<Int>, command: Command) -> Text {
   match command {
     :layout => {}
     :park => positions = @parked
+    :park_one(carriage) => status = @move(edit positions, carriage, @parked[carriage])
     :focus => status = @focus(edit positions)
     :move(carriage, target) => status = @move(edit positions, carriage, target)
   }
@@ -146,10 +148,11 @@ fn rounded(top: Int, bottom: Int) -> Int {
 
 // Targets are multiples of 10, so that they often tie with the clearance or make the train afocal.
 fn Rig.any_command(self) -> Command {
-  match Sim.below(if @is_lit { 11 } else { 9 }) {
+  match Sim.below(if @is_lit { 13 } else { 11 }) {
     0 => :layout
     1 => :park
     2..=7 => :move(Sim.below(@names.size), 10 * Sim.below(@rail_end / 10 + 3) - 10)
+    8 | 9 => :park_one(Sim.below(@names.size))
     else => :focus
   }
 }
@@ -264,14 +267,17 @@ fn Rig.log_line(self, edit positions: List<Int>, command: Command) -> Text? {
     else => return none
   }
 
-  if command is :move(carriage, target) {
-    "info: move refused lens=\"{@names[carriage]}\" target_um={target} {cause}"
-  } else {
-    "info: focus refused target_um={words[words.size - 4]} {cause}"
+  match command {
+    :move(carriage, target) =>
+      "info: move refused lens=\"{@names[carriage]}\" target_um={target} {cause}"
+    :park_one(carriage) =>
+      "info: park refused lens=\"{@names[carriage]}\" target_um={@parked[carriage]} {cause}"
+    else => "info: focus refused target_um={words[words.size - 4]} {cause}"
   }
 }
 
-test "the log has each refused move or focus with its cause, and nothing else" with scenarios {
+test "the log has each refused move, park or focus with its cause, and nothing else"
+    with scenarios {
   rig = each(plain, lit)
   rig.with_server(() => simulate(only: [], () => {
     since = checkpoint()
@@ -296,5 +302,48 @@ test "of two students who race for the same place, exactly one gets it" with sce
     b_won = "a=10 b=30 c=90 | image 81\n"
     expect replies == ["ok | {a_won}", "refused blocked-by a | {a_won}"]
       or replies == ["refused blocked-by b | {b_won}", "ok | {b_won}"]
+  })
+}
+
+test "of a student who parks a lens and one who moves into its place, exactly one gets there"
+    with scenarios {
+  commands = [Command.park_one(1), Command.move(0, 50)]
+  plain.with_server(() => {
+    expect plain.ask("instructor", :move(1, 70)) is not none
+    replies = simulate(
+      only: [],
+      () => tasks.map_index(2, i => plain.ask("student-{i}", commands[i]) else ""),
+    )
+    b_won = "a=10 b=50 c=90 | image {plain.image([10, 50, 90])}\n"
+    a_won = "a=50 b=70 c=90 | image {plain.image([50, 70, 90])}\n"
+    expect replies == ["ok | {b_won}", "refused blocked-by b | {b_won}"]
+      or replies == ["refused blocked-by a | {a_won}", "ok | {a_won}"]
+  })
+}
+
+// Random commands seldom leave a carriage with its way back blocked.
+test "with the carriages bunched at either end, each parks or is refused as the model says"
+    with scenarios {
+  (rig, is_low_end) = (each(plain, lit), each(true, false))
+  count = rig.names.size
+  var commands = List.filled_by(count, i => {
+    if is_low_end {
+      Command.move(i, 12 * i)
+    } else {
+      Command.move(count - 1 - i, rig.rail_end - 12 * i)
+    }
+  })
+
+  commands.push(:park_one(each(0..count)))
+  rig.with_server(() => {
+    since = checkpoint()
+    var positions = rig.parked, due = List<Text>()
+    for command in commands {
+      var before = copy positions
+      if rig.log_line(edit before, command) is some(line) { due.push(line) }
+      expect rig.ask("student", command) == rig.reply(edit positions, command)
+    }
+
+    expect since.log_lines() == due
   })
 }

@@ -99,6 +99,10 @@ def check_extremes(bench):
     assert student.ask(f"move {names[0]} {HIGHEST}") == (f"refused blocked-by {names[1]}", parked)
     assert student.ask(f"move {names[0]} {LOWEST}") == ("ok", (LOWEST, *parked[1:]))
     assert student.ask(f"move {names[-1]} {HIGHEST}") == ("ok", (LOWEST, *parked[1:-1], HIGHEST))
+    assert student.ask(f"park {names[0]}") == ("ok", (*parked[:-1], HIGHEST))
+    taken = (*parked[:-2], parked[-1], HIGHEST)
+    assert student.ask(f"move {names[-2]} {parked[-1]}") == ("ok", taken)
+    assert student.ask(f"park {names[-1]}") == (f"refused blocked-by {names[-2]}", taken)
     assert student.ask("park") == ("ok", parked)
 
 
@@ -114,6 +118,22 @@ def check_crowd(bench):
         nudged.append({i for i in range(len(parked)) if positions[i] != parked[i]})
     nudged.sort(key=len)
     assert all(earlier < later for earlier, later in zip(nudged, nudged[1:]))
+
+
+def check_crowd_parking(bench):
+    """Each student parks a different nudged carriage, so each reply shows one more parked."""
+    students, parked = [Student(bench) for _ in bench.names], bench.parked
+    for student, name, position in zip(students, bench.names, parked):
+        assert student.ask(f"move {name} {position + 1}")[0] == "ok"
+    for student, name in zip(students, bench.names):
+        student.send(f"park {name}")
+    back = []
+    for carriage, student in enumerate(students):
+        status, positions = student.receive()
+        assert status == "ok" and positions[carriage] == parked[carriage]
+        back.append({i for i in range(len(parked)) if positions[i] == parked[i]})
+    back.sort(key=len)
+    assert all(earlier < later for earlier, later in zip(back, back[1:]))
 
 
 def check_flood(bench, command, reply):
@@ -174,12 +194,14 @@ def serving(bench):
 with serving(Bench(FOCAL_LENGTHS, PARKED)) as plain:
     check_extremes(plain)
     check_crowd(plain)
+    check_crowd_parking(plain)
     check_flood(plain, "layout", ("ok", PARKED))
 
 # The last lens is strong enough to put a real image on the rail.
 with serving(Bench([*FOCAL_LENGTHS[:-1], 2**58], (-51 * 2**57, *PARKED, 50 * 2**57))) as lit:
     check_extremes(lit)
     check_crowd(lit)
+    check_crowd_parking(lit)
     check_crowd_focusing(lit)
     check_flood(lit, "focus", ("ok", focused(lit, lit.parked)))
 
