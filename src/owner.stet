@@ -111,6 +111,22 @@ fn carry_out(edit bench: Bench, request: Request) -> Outcome {
 
 // The other carriages stay put, so one may be in the way, as it may for any move.
 fn park_one(edit bench: Bench, name: Str) -> Outcome {
+  spec before = old bench
+
+  // Whatever the outcome, a student's park never disturbs a carriage that they didn't name.
+  claim bench.positions.size == before.positions.size
+  claim every i, position in before.positions {
+    if before.setup.carriage(i).name != name { bench.positions[i] == position }
+  }
+
+  // A carriage that's already parked gets `ok`, and only another carriage can cause a refusal.
+  claim every i, position in before.positions {
+    carriage = before.setup.carriage(i)
+    if carriage.name == name and position == carriage.park_um { result is :done }
+  }
+
+  claim result is not :refused(:outside_travel)
+
   index = bench.find(name) else return :unknown_lens
   move_or_log(edit bench, index, bench.setup.carriage(index).park_um, "park refused")
 }
