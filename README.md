@@ -7,11 +7,11 @@ A TCP server that lets several students move the lenses on one optical rail at o
     stet build
     tmp/main --listen 127.0.0.1:9000 --bench bench.json
 
-There's no sign-in, so anyone who can reach the address can move lenses. The positions are kept in memory, and every carriage starts parked. Each refused `move` or `focus` is logged to standard error, with the blocking carriage or other cause. Nothing limits how many, so cap the log's size if you keep it in a file.
+There's no sign-in, so anyone who can reach the address can move lenses. The positions are kept in memory, and every carriage starts parked. Each refused `move`, `park NAME` or `focus` is logged to standard error, with the blocking carriage or other cause. Nothing limits how many, so cap the log's size if you keep it in a file.
 
 ## For students
 
-Connect with any TCP client, and send one command on each line: `layout`, `move NAME POSITION`, `park` or `focus`. A position is that of a carriage's centre, in whole micrometres. With the sample bench.json:
+Connect with any TCP client, and send one command on each line: `layout`, `move NAME POSITION`, `park`, `park NAME` or `focus`. A position is that of a carriage's centre, in whole micrometres. With the sample bench.json:
 
     > layout
     ok | objective=100000 eyepiece=200000 | image 240000
@@ -63,6 +63,32 @@ The two inversions cancel, so the image is upright and half as high as the objec
 
 If the object's light leaves the last lens exactly parallel, it's just `object-image infinity`. `focus` gets `refused no-real-image` for that, or for a virtual image. Otherwise it's accepted or refused as a move of the screen to that position would be, however far off that is. On a bench with no screen it gets `error no-screen`.
 
+### Parking one carriage
+
+`park` resets the whole bench, for everyone, wherever the carriages are. `park NAME` sends just that carriage to its parking place, and leaves the others where they are. It takes any name that `move` does. The screen doesn't follow a parked lens or object until the next `focus`. With imaging.json, freshly parked:
+
+    > move b 950000
+    ok | object=0 a=300000 b=950000 screen=1900000 | image 1264286 | object-image 1283333 real upright 0.333
+    > focus
+    ok | object=0 a=300000 b=950000 screen=1283333 | image 1264286 | object-image 1283333 real upright 0.333
+    > park b
+    ok | object=0 a=300000 b=850000 screen=1283333 | image 1210000 | object-image 1250000 real upright 0.500
+    > park screen
+    ok | object=0 a=300000 b=850000 screen=1900000 | image 1210000 | object-image 1250000 real upright 0.500
+
+If another carriage is in the way, it's refused as a move to that place would be, and nothing moves. Move or park that one first:
+
+    > move a 100000
+    ok | object=0 a=100000 b=850000 screen=1900000 | image 1138889 | object-image 1050000 real inverted 2.000
+    > move b 200000
+    ok | object=0 a=100000 b=200000 screen=1900000 | image 200000 | object-image 400000 real inverted 2.000
+    > park a
+    refused blocked-by b | object=0 a=100000 b=200000 screen=1900000 | image 200000 | object-image 400000 real inverted 2.000
+    > park b
+    ok | object=0 a=100000 b=850000 screen=1900000 | image 1138889 | object-image 1050000 real inverted 2.000
+    > park a
+    ok | object=0 a=300000 b=850000 screen=1900000 | image 1210000 | object-image 1250000 real upright 0.500
+
 ### Connections
 
 Blank lines are ignored. The server closes the connection after four silent hours (sooner if it's full), after a minute's silence partway through a line, once unread replies have backed up for a minute, and after these replies:
@@ -96,7 +122,8 @@ Edit [bench.json](bench.json) or [imaging.json](imaging.json), and restart the s
 Proved, for every bench and every `move` whose target fits in 64 bits:
 - The carriages of the object, the lenses and the screen keep that order, stay within the travel limits, and have more than the clearance between them. A setup is accepted exactly when its parked layout is like that and its names differ.
 - A move is refused exactly when it would hit another carriage or leave the limits. If it would hit one, the refusal picks out the neighbour that's in the way.
-- A refused move changes nothing, and an accepted one puts the named carriage at its target and moves no other. Parking puts each at its parking place.
+- A refused move changes nothing, and an accepted one puts the named carriage at its target and moves no other. `park` alone puts each at its parking place, wherever they are.
+- `park NAME` is accepted or refused exactly as a move of that carriage to its parking place would be, and never moves another. It's accepted if the carriage is already there, and is never refused for the travel limits. An unknown name changes nothing.
 - The image plane is the thin lens equation's, rounded to the nearest micrometre with a tie going to the even one, and is infinity exactly when the train is afocal.
 - The object's image has the position, the way up and the magnification that the thin lens equation gives, with each number rounded once. It's real exactly when it's at or past the last lens, and is infinity exactly when the object's light leaves parallel.
 - A `focus` is accepted exactly when there's a screen, the image is real, and the screen may move to its rounded position, however far off that is. Then the screen is there, and nothing else has moved. Any other `focus` changes nothing, and its outcome gives the right cause.

@@ -460,9 +460,11 @@ test "an image is caught on the screen, and each refused focus is logged with it
 const readme: [u8] = embed "../README.md"
 
 test "the imaging bench gives the replies that README.md shows" with scenarios {
-  (_, section) = readme.utf8_lossy().cut_text("### Imaging an object")
-  lines = (section else "").lines().filter_map(line => line.strip_prefix("    "))
-  expect lines.size == 12
+  (heading, size) = each(("### Imaging an object", 12), ("### Parking one carriage", 18))
+  (_, rest) = readme.utf8_lossy().cut_text(heading)
+  (section, _) = (rest else "").cut_text("###")
+  lines = section.lines().filter_map(line => line.strip_prefix("    "))
+  expect lines.size == size
   with_bench_file(imaging_bench_file.utf8_lossy(), () => expect_session(lines.join("\n")))
 }
 
