@@ -120,27 +120,27 @@ Edit [bench.json](bench.json) or [imaging.json](imaging.json), and restart the s
 ## What's proved, and what's tested
 
 Proved, for every bench and every `move` whose target fits in 64 bits:
-- The carriages of the object, the lenses and the screen keep that order, stay within the travel limits, and have more than the clearance between them. A setup is accepted exactly when its parked layout is like that and its names differ.
-- A move is refused exactly when it would hit another carriage or leave the limits. If it would hit one, the refusal picks out the neighbour that's in the way.
+- The carriages of the object, the lenses and the screen keep that order, stay within the travel limits, and have more than the clearance between them. Once a bench file has been read, it's accepted exactly when its parked layout is like that and its names differ.
+- A move is refused exactly when it would hit another carriage or leave the limits. If it would hit one, the refusal names the neighbour that's in the way.
 - A refused move changes nothing, and an accepted one puts the named carriage at its target and moves no other. `park` alone puts each at its parking place, wherever they are.
 - `park NAME` is accepted or refused exactly as a move of that carriage to its parking place would be, and never moves another. It's accepted if the carriage is already there, and is never refused for the travel limits. An unknown name changes nothing.
 - The image plane is the thin lens equation's, rounded to the nearest micrometre with a tie going to the even one, and is infinity exactly when the train is afocal.
 - The object's image has the position, the way up and the magnification that the thin lens equation gives, with each number rounded once. It's real exactly when it's at or past the last lens, and is infinity exactly when the object's light leaves parallel.
-- A `focus` is accepted exactly when there's a screen, the image is real, and the screen may move to its rounded position, however far off that is. Then the screen is there, and nothing else has moved. Any other `focus` changes nothing, and its outcome gives the right cause.
+- A `focus` is accepted exactly when there's a screen, the image is real, and the screen may move to its rounded position, however far off that is. Then the screen is there, and nothing else has moved. Any other `focus` changes nothing, and its reply gives the right cause.
 - A line is read as the command that it spells, and is a bad command only if it spells none, or its position doesn't fit in 64 bits.
-- The task that holds the bench takes requests in turn. Each starts from the bench that the previous answer showed, and its answer holds the bench from just after it.
-- A reply is one line. It has its answer's outcome, with the name of the carriage that the refusal picked out, then every carriage's position, and then the image plane and any object's image for those same positions.
-- A connection passes each command on once, and sends the reply for the answer that comes back before it reads another line. No line gets two replies. It only hangs up once it has refused a bad command, or when a read, a send or the mailbox fails.
-- Checking a setup's parked layout, parsing a command, carrying it out and wording its reply can't panic. That leaves out running out of memory, running out of stack in the big-number library, and a panic in whatever writes the log.
+- The bench carries out commands one at a time. Each starts from the layout that the one before it left.
+- The reply to a command is one line. It says whether the command was accepted, or why not. Then it gives every carriage's position from just after that command, and the image plane and any object's image for those same positions.
+- While a connection lasts, each of its commands goes to the bench once, and gets one reply before the next is read. A command that's refused, or names an unknown lens, gets its reply like any other, and isn't a reason to hang up.
+- Checking the parked layout, parsing a command, carrying it out and wording its reply can't crash, unless memory runs out, the big-number library runs out of stack, or whatever writes the log crashes.
 
-The proofs stop at Stet's libraries: the listener, which moves a connection's bytes and may end it at any point, and the mailbox, which takes a request to the bench's task and brings its answer back. They take the big-number library's own claims as given.
+The proofs stop at Stet's libraries. They trust the mailbox to take each command to the bench and bring the right answer back, and they take the big-number library's own claims as given. The listener, which moves a connection's bytes, may end it at any point, so it isn't proved that a reply arrives.
 
 Checked at run time, as the server starts: the limits on the number of lenses, and on each name, focal length, width and clearance, and that a screen comes with an object.
 
 Only tested:
-- That the whole server's replies fit a serial order, which also needs the mailbox, and main's starting just one bench. Four simulated students act at once, on a bench with an object and a screen and on one without, while some hang up early or the server shuts down, and their replies are checked against an independent model.
+- That the whole server's replies fit a serial order, since that also depends on the mailbox, and on the server's starting just one bench. Four simulated students act at once, on a bench with an object and a screen and on one without, while some hang up early or the server shuts down, and their replies are checked against an independent model.
 - Reading the bench file, refusing one that's wrong or past those limits, and naming the carriage at fault.
-- When a connection is closed, and what it's told: the four hours, the two one-minute limits, a line that's too long, a full server, and one machine that hoards connections (test/full.py).
+- When a connection is closed, and what it's told then: the four hours, the two one-minute limits, a line that's too long, a full server, and one machine that hoards connections (test/full.py). The proofs don't rule out a stray message as a connection ends, or a crash in the loop that reads its lines and sends its replies.
 - The log, shutting down, and the largest benches under a hundred clients and a flood (test/largest.py). Both scripts need Python 3, and test/full.py needs Linux.
 
 ## The code
