@@ -2,7 +2,7 @@
 // race can be repeated.
 import json
 import server/scenarios { checkpoint, close, run_command, send_sigterm, wait, write_bytes }
-import ./samples { lens, lit_rail, rail }
+import ./samples { lens, lit_rail, rail, send_file }
 import ./setup { Holder }
 
 fn telescope() -> Setup {
@@ -589,5 +589,38 @@ test "a carriage can park a micrometre outside a neighbour's clearance" with sce
   with_server(telescope(), () => {
     _ = send("ann", "move a 0\nmove b 116\n")
     expect send("ann", "park a\n") == "ok | a=100 b=116 | image 159\n"
+  })
+}
+
+const unfinished = "error unfinished-line\n"
+
+const unfocused_reply = "ok | object=100000 a=300000 b=850000 screen=1900000 | image 1210000 | object-image 1316667 real upright 1.333\n"
+
+test "a file's last line gets an error if it has no newline, and isn't carried out or logged"
+    with scenarios {
+  with_bench_file(imaging_bench_file.utf8_lossy(), () => {
+    since = checkpoint()
+    expect send_file("move object 100000\nfocus") == unfocused_reply + unfinished
+
+    for text in ["move b 950000", "move b 95", "park", "zoom", "layout\r"] {
+      expect send_file(text) == unfinished
+    }
+
+    expect send_file("x".repeat(256)) == unfinished
+    expect send_file("x".repeat(300)) == "error line-too-long\n"
+    expect send_file("zoom\nfocus") == "error bad-command\n"
+
+    for text in ["layout\n", "layout\r\n", "layout\n  \r"] {
+      expect send_file(text) == unfocused_reply
+    }
+
+    expect send_file("") == ""
+    expect since.log_lines().is_empty()
+
+    // A line isn't unfinished while the student can still send the rest.
+    expect send("ann", "foc") == ""
+    wait(2s)
+    expect send("ann", "us\n") == unfocused_reply.replace("1900000", "1316667")
+    expect send("ann", "") == ""
   })
 }
