@@ -5,6 +5,7 @@ import sim
 import tasks
 import server/scenarios { checkpoint, close, send_sigterm, wait, write_bytes }
 import ./main
+import ./samples { send_file }
 
 // A bench with three lenses, on a rail that starts at 0. If it's lit, it has an object and a
 // screen.
@@ -157,6 +158,12 @@ fn Rig.any_command(self) -> Command {
   }
 }
 
+// Returns the command's line with blanks around it, or with CR LF.
+fn Rig.any_spelling(self, command: Command) -> Text {
+  (before, after) = (sim.one_of(["", "", " \t", "\r\n\n"]), sim.one_of(["\n", "\r\n", "  \n"]))
+  "{before}{@line(command).trim()}{after}"
+}
+
 // Returns none if no whole reply came, since the command may still have been carried out.
 fn Rig.ask(self, student: Str, command: Command, patience: Duration = 5s) -> Text? {
   reply = write_bytes(student, @line(command), patience).bytes().utf8_lossy()
@@ -289,6 +296,31 @@ test "the log has each refused move, park or focus with its cause, and nothing e
     }
 
     expect since.log_lines() == due
+  }))
+}
+
+test "wherever a file is cut short, each line that it began gets a reply, and only whole ones count"
+    with scenarios {
+  rig = each(plain, lit)
+  rig.with_server(() => simulate(only: [], () => {
+    since = checkpoint()
+    var positions = rig.parked, text = "", due = "", logged = List<Text>()
+    for _ in 0..Sim.below(5) {
+      command = rig.any_command()
+      text.add(rig.any_spelling(command))
+      var before = copy positions
+      if rig.log_line(edit before, command) is some(line) { logged.push(line) }
+      due.add(rig.reply(edit positions, command))
+    }
+
+    // A cut in the blanks before this command loses nothing.
+    last = rig.any_spelling(rig.any_command())
+    rest = last[..Sim.below(last.size)]
+    if rest.bytes.any(byte => byte.is_letter()) { due.add("error unfinished-line\n") }
+
+    expect send_file(text + rest) == due
+    expect since.log_lines() == logged
+    expect rig.ask("instructor", :layout) == rig.reply(edit positions, :layout)
   }))
 }
 

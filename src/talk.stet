@@ -49,6 +49,9 @@ pub fn handle_connection(edit connection: Connection) {
   // No line gets a second reply, even as the connection ends.
   claim before Connection.send { Connection.send.calls.size == lines_read() - 1 }
 
+  // A student who closes their sending side partway through a line is told, and nobody else is.
+  claim is_line_unfinished() == Connection.send(bytes: "error unfinished-line\n") called
+
   // It only hangs up once it has refused a bad line, or when the listener or the mailbox fails.
   claim if succeeds {
     is_last_line_bad() and Connection.send.calls.size == lines_read()
@@ -86,6 +89,13 @@ spec fn lines_read() -> Int {
 spec fn is_last_line_bad() -> Bool {
   last Connection.read_line returned line
     and every request: Request { not protocol.is_line_for(request, line) }
+}
+
+// Whether the input has ended with something after its last newline, apart from blanks.
+spec fn is_line_unfinished() -> Bool {
+  any Connection.read_line(connection, _) failed reason {
+    reason is :closed and not connection.buffered().trim().is_empty()
+  }
 }
 
 // The listener calls this whenever a connection ends, unless handle_connection returned normally.
