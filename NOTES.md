@@ -16,6 +16,7 @@ A carriage holds a lens, the object or the screen.
 8. However many of us act at once, every reply is one that we'd have got by taking turns.
 9. When I park one carriage, no other carriage moves. Mine goes to its parking place, unless that would break rule 1. Then it stays where it is, and I'm told which carriage is in the way.
 10. `park` with no name parks the whole bench, wherever the carriages are.
+11. If I stop sending partway through a line and close my sending side, I'm told, and that line moves nothing.
 
 ## Other rules
 The owner has settled these ten:
@@ -35,6 +36,7 @@ And also:
 - Whether an image is real goes by its exact position, so one that's just short of the last lens is virtual even if it rounds to that lens's position.
 - A refused `focus` is logged with its cause, and with its target if it has one that fits in 64 bits. `error no-screen` isn't a refusal, and isn't logged.
 - A refused `park NAME` is logged as `park refused`, with the same fields as a refused move, and with no limit either.
+- An unfinished line isn't logged. One of 257 bytes isn't yet too long, since its last byte could begin a CR LF, so it gets `error unfinished-line`, or nothing if it's blank. From 258 bytes it gets just `error line-too-long`.
 - A lens may be named `object` if the bench has no object, and `screen` if it has no screen. It's then an ordinary lens, which `focus` never moves.
 - A bench file may leave out `object` or `screen`, but is refused if either is `null`.
 - A connection that begins with an HTTP request is closed with no reply, so that a web page can't move a lens.

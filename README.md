@@ -11,7 +11,7 @@ There's no sign-in, so anyone who can reach the address can move lenses. The pos
 
 ## For students
 
-Connect with any TCP client, and send one command on each line: `layout`, `move NAME POSITION`, `park`, `park NAME` or `focus`. A position is that of a carriage's centre, in whole micrometres. With the sample bench.json:
+Connect with any TCP client, and send one command on each line: `layout`, `move NAME POSITION`, `park`, `park NAME` or `focus`. Every command needs its newline, even the last in a file. A position is that of a carriage's centre, in whole micrometres. With the sample bench.json:
 
     > layout
     ok | objective=100000 eyepiece=200000 | image 240000
@@ -97,6 +97,7 @@ Blank lines are ignored. The server closes the connection after four silent hour
 |-|-|
 | `error bad-command` | The line isn't a command, or its position isn't a whole number that fits in 64 bits |
 | `error line-too-long` | The line has over 256 bytes |
+| `error unfinished-line` | You closed your sending side partway through a line that isn't blank. It may have been cut short, so it isn't carried out, even if it spells a command |
 | `error server-full` | There's no room for another connection, or for another from your address |
 
 If a connection ends before its reply, the command may have been carried out, so ask for the `layout`.
@@ -131,6 +132,7 @@ Proved, for every bench and every `move` whose target fits in 64 bits:
 - The bench carries out commands one at a time. Each starts from the layout that the one before it left.
 - The reply to a command is one line. It says whether the command was accepted, or why not. Then it gives every carriage's position from just after that command, and the image plane and any object's image for those same positions.
 - While a connection lasts, each of its commands goes to the bench once, and gets one reply before the next is read. A command that's refused, or names an unknown lens, gets its reply like any other, and isn't a reason to hang up.
+- If a student closes their sending side, and the listener is left with part of a line that isn't blank, `error unfinished-line` is sent once, after the earlier replies. That line never goes to the bench, and nothing else gets that error.
 - Checking the parked layout, parsing a command, carrying it out and wording its reply can't crash, unless memory runs out, the big-number library runs out of stack, or whatever writes the log crashes.
 
 The proofs stop at Stet's libraries. They trust the mailbox to take each command to the bench and bring the right answer back, and they take the big-number library's own claims as given. The listener, which moves a connection's bytes, may end it at any point, so it isn't proved that a reply arrives.
@@ -140,7 +142,7 @@ Checked at run time, as the server starts: the limits on the number of lenses, a
 Only tested:
 - That the whole server's replies fit a serial order, since that also depends on the mailbox, and on the server's starting just one bench. Four simulated students act at once, on a bench with an object and a screen and on one without, while some hang up early or the server shuts down, and their replies are checked against an independent model.
 - Reading the bench file, refusing one that's wrong or past those limits, and naming the carriage at fault.
-- When a connection is closed, and what it's told then: the four hours, the two one-minute limits, a line that's too long, a full server, and one machine that hoards connections (test/full.py). The proofs don't rule out a stray message as a connection ends, or a crash in the loop that reads its lines and sends its replies.
+- When a connection is closed, and what it's told then: the four hours, the two one-minute limits, what's left of an unfinished line, a line that's too long, a full server, and one machine that hoards connections (test/full.py). The proofs don't rule out a stray message as a connection ends, or a crash in the loop that reads its lines and sends its replies.
 - The log, shutting down, and the largest benches under a hundred clients and a flood (test/largest.py). Both scripts need Python 3, and test/full.py needs Linux.
 
 ## The code

@@ -596,6 +596,29 @@ const unfinished = "error unfinished-line\n"
 
 const unfocused_reply = "ok | object=100000 a=300000 b=850000 screen=1900000 | image 1210000 | object-image 1316667 real upright 1.333\n"
 
+test "leftovers get nothing if they're blank, and just one error up to and past the longest line"
+    with scenarios {
+  // The 257th byte could be the CR of a CR LF, so the line isn't too long until the 258th.
+  (rest, error) = each(
+    (" \t\r", ""),
+    (" ".repeat(257), ""),
+    (" ".repeat(258), "error line-too-long\n"),
+    ("park".pad_end(256) + "\r", unfinished),
+    ("x".pad_start(257), unfinished),
+    ("x".repeat(258), "error line-too-long\n"),
+    ("é", unfinished),
+  )
+  with_server(telescope(), () => { expect send_file("layout\n{rest}") == parked_reply + error })
+}
+
+test "a shutdown says nothing to a student who's partway through a line" with scenarios {
+  with_server(telescope(), () => {
+    expect send("ann", "layout\nmove b 300") == parked_reply
+    send_sigterm()
+    expect is_closed_silently("ann")
+  })
+}
+
 test "a file's last line gets an error if it has no newline, and isn't carried out or logged"
     with scenarios {
   with_bench_file(imaging_bench_file.utf8_lossy(), () => {

@@ -34,10 +34,13 @@ pub fn handle_connection(edit connection: Connection) {
       and protocol.is_line_for(request, line)
   }
 
-  // All that's sent is the reply for the owner's answer to that line, or the refusal of a bad one.
+  // All that's sent is the reply for the owner's answer to that line, or the refusal of a bad or
+  // unfinished one.
   claim before Connection.send(_, bytes) {
     if bytes == "error bad-command\n" {
       is_last_line_bad()
+    } else if bytes == "error unfinished-line\n" {
+      is_line_unfinished()
     } else {
       mailbox.call.calls.size == lines_read()
         and last mailbox.call<Request, Answer> returned answer
@@ -47,14 +50,15 @@ pub fn handle_connection(edit connection: Connection) {
   }
 
   // No line gets a second reply, even as the connection ends.
-  claim before Connection.send { Connection.send.calls.size == lines_read() - 1 }
+  claim before Connection.send { Connection.send.calls.size == lines_begun() - 1 }
 
   // A student who closes their sending side partway through a line is told, and nobody else is.
   claim is_line_unfinished() == Connection.send(bytes: "error unfinished-line\n") called
 
-  // It only hangs up once it has refused a bad line, or when the listener or the mailbox fails.
+  // It only hangs up once it has refused a bad or unfinished line, or when the listener or the
+  // mailbox fails.
   claim if succeeds {
-    is_last_line_bad() and Connection.send.calls.size == lines_read()
+    (is_last_line_bad() or is_line_unfinished()) and Connection.send.calls.size == lines_begun()
   }
 
   claim if fails {
@@ -69,7 +73,13 @@ pub fn handle_connection(edit connection: Connection) {
     invariant Connection.send.calls.size == lines_read()
 
     connection.mark_idle()  // A shutdown doesn't wait for a connection that is between requests.
-    line = connection.read_line(max_line_size)
+    line = connection.read_line(max_line_size) catch :closed {
+      // What's left may have been cut short, so it's never carried out. An HTTP request also ends
+      // here, but the listener leaves nothing of it.
+      if connection.buffered().trim().is_empty() { fail listener.EndReason.closed }
+      return connection.send("error unfinished-line\n")
+    }
+
     if line.trim().is_empty() { continue }
 
     // A bad line closes the connection, since the client may be speaking some other protocol.
@@ -84,6 +94,10 @@ pub fn handle_connection(edit connection: Connection) {
 // How many lines have been read so far, apart from blank ones.
 spec fn lines_read() -> Int {
   Connection.read_line.calls.count(call => call.result is some(line) and not line.trim().is_empty())
+}
+
+spec fn lines_begun() -> Int {
+  lines_read() + if is_line_unfinished() { 1 } else { 0 }
 }
 
 spec fn is_last_line_bad() -> Bool {

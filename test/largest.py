@@ -7,6 +7,7 @@ import json
 import os
 import socket
 import subprocess
+import time
 from concurrent.futures import ThreadPoolExecutor
 from contextlib import contextmanager
 from fractions import Fraction
@@ -150,6 +151,20 @@ def check_flood(bench, command, reply):
         sending.result()
 
 
+def check_unfinished_file(bench):
+    """A long file's last line has no newline, and its replies back up before they're read."""
+    student, count = Student(bench), 5000
+    assert student.ask("park") == ("ok", bench.parked)
+    student.send("layout", count)
+    student.socket.sendall(f"move {bench.names[0]} {LOWEST}".encode())
+    student.socket.shutdown(socket.SHUT_WR)
+    time.sleep(1)
+    for _ in range(count):
+        assert student.receive() == ("ok", bench.parked)
+    assert student.replies.read() == "error unfinished-line\n"
+    assert Student(bench).ask("layout") == ("ok", bench.parked)
+
+
 def focused(bench, positions):
     return (*positions[:-1], round(bench.object_image(positions)[0]))
 
@@ -196,6 +211,7 @@ with serving(Bench(FOCAL_LENGTHS, PARKED)) as plain:
     check_crowd(plain)
     check_crowd_parking(plain)
     check_flood(plain, "layout", ("ok", PARKED))
+    check_unfinished_file(plain)
 
 # The last lens is strong enough to put a real image on the rail.
 with serving(Bench([*FOCAL_LENGTHS[:-1], 2**58], (-51 * 2**57, *PARKED, 50 * 2**57))) as lit:
