@@ -1,7 +1,7 @@
 # Notes
 
 ## Open questions about the spec
-- What should `park NAME` do when another carriage is in the way? Its ticket says that the carriage goes to its parking place, that no other moves and that the reply is `ok`, which would then break rule 1. On imaging.json, try `move a 100000`, `move b 200000` and `park a`. For now it's refused as that move would be, with `refused blocked-by b`, and nothing moves.
+None.
 
 ## Rules that must always hold
 A carriage holds a lens, the object or the screen.
@@ -19,7 +19,7 @@ A carriage holds a lens, the object or the screen.
 11. If I stop sending partway through a line and close my sending side, I'm told, and that line moves nothing.
 
 ## Other rules
-The owner has settled these ten:
+The owner has settled these:
 - A gap of exactly the clearance is refused.
 - The moving carriage's own width counts towards the gap, as its neighbour's does.
 - The travel limits bound a carriage's centre, and can be reached. An instructor has to allow for half a carriage at each end.
@@ -28,6 +28,7 @@ The owner has settled these ten:
 - Instructors set everything, parking places included, in a file that's read at startup, so no client can change it.
 - The bench is a model in memory, on which a move takes no time.
 - A `move` whose target doesn't fit in 64 bits gets `error bad-command`, which closes the connection. A `focus` on an image that far off is refused like any other.
+- A `park NAME` with a neighbour in the way is refused as that move would be, and moves nothing. It's logged as `park refused`, with the same fields as a refused move.
 - When the server is full, a newcomer takes the place of a student who has sent no whole line for 5 seconds, even one who is still typing, if there is one. That student gets `error server-full` if they were partway through a line, and otherwise nothing.
 - Every refused `move` or `focus` is logged, with no limit, so a script that repeats one can write some 30 MB a second.
 
@@ -35,7 +36,6 @@ And also:
 - A target that's both past a neighbour and outside the travel limits is reported as blocked by that neighbour, which the carriage would meet first.
 - Whether an image is real goes by its exact position, so one that's just short of the last lens is virtual even if it rounds to that lens's position.
 - A refused `focus` is logged with its cause, and with its target if it has one that fits in 64 bits. `error no-screen` isn't a refusal, and isn't logged.
-- A refused `park NAME` is logged as `park refused`, with the same fields as a refused move, and with no limit either.
 - An unfinished line isn't logged. One of 257 bytes isn't yet too long, since its last byte could begin a CR LF, so it gets `error unfinished-line`, or nothing if it's blank. From 258 bytes it gets just `error line-too-long`.
 - A lens may be named `object` if the bench has no object, and `screen` if it has no screen. It's then an ordinary lens, which `focus` never moves.
 - A bench file may leave out `object` or `screen`, but is refused if either is `null`.

@@ -585,6 +585,27 @@ test "a carriage can't park against, on or beyond a neighbour, though the whole 
   })
 }
 
+const blocked_parking_session = """
+  > park
+  ok | object=0 a=300000 b=850000 screen=1900000 | image 1210000 | object-image 1250000 real upright 0.500
+  > move a 100000
+  ok | object=0 a=100000 b=850000 screen=1900000 | image 1138889 | object-image 1050000 real inverted 2.000
+  > move b 200000
+  ok | object=0 a=100000 b=200000 screen=1900000 | image 200000 | object-image 400000 real inverted 2.000
+  > park a
+  refused blocked-by b | object=0 a=100000 b=200000 screen=1900000 | image 200000 | object-image 400000 real inverted 2.000
+  """
+
+test "a park with a neighbour in the way is refused and logged, as that move would be"
+    with scenarios {
+  with_bench_file(imaging_bench_file.utf8_lossy(), () => {
+    since = checkpoint()
+    _ = send("ann", "move object 100000\nfocus\n")
+    expect_session(blocked_parking_session)
+    expect since.log_lines() == [`info: park refused lens="a" target_um=300000 blocked_by="b"`]
+  })
+}
+
 test "a carriage can park a micrometre outside a neighbour's clearance" with scenarios {
   with_server(telescope(), () => {
     _ = send("ann", "move a 0\nmove b 116\n")
