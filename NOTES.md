@@ -17,6 +17,7 @@ A carriage holds a lens, the object or the screen.
 9. When I park one carriage, no other carriage moves. Mine goes to its parking place, unless that would break rule 1. Then it stays where it is, and I'm told which carriage is in the way.
 10. `park` with no name parks the whole bench, wherever the carriages are.
 11. If I stop sending partway through a line and close my sending side, I'm told, and that line moves nothing.
+12. Nothing in an HTTP request ever moves a carriage.
 
 ## Other rules
 The owner has settled these:
@@ -29,6 +30,7 @@ The owner has settled these:
 - The bench is a model in memory, on which a move takes no time.
 - A `move` whose target doesn't fit in 64 bits gets `error bad-command`, which closes the connection. A `focus` on an image that far off is refused like any other.
 - A `park NAME` with a neighbour in the way is refused as that move would be, and moves nothing. It's logged as `park refused`, with the same fields as a refused move.
+- A connection that begins with an HTTP request is closed, and nothing in it is carried out. It gets no reply, unless its first line is too long or unfinished, when it may get that error.
 - When the server is full, a newcomer takes the place of a student who has sent no whole line for 5 seconds, even one who is still typing, if there is one. That student gets `error server-full` if they were partway through a line, and otherwise nothing.
 - Every refused `move` or `focus` is logged, with no limit, so a script that repeats one can write some 30 MB a second.
 
@@ -39,5 +41,4 @@ And also:
 - An unfinished line isn't logged. One of 257 bytes isn't yet too long, since its last byte could begin a CR LF, so it gets `error unfinished-line`, or nothing if it's blank. From 258 bytes it gets just `error line-too-long`.
 - A lens may be named `object` if the bench has no object, and `screen` if it has no screen. It's then an ordinary lens, which `focus` never moves.
 - A bench file may leave out `object` or `screen`, but is refused if either is `null`.
-- A connection that begins with an HTTP request is closed with no reply, so that a web page can't move a lens.
 - Once three quarters of the places are taken, an address that already has 8 connections gets `error server-full` for any more, so one machine can't crowd out the rest.

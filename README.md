@@ -102,6 +102,8 @@ Blank lines are ignored. The server closes the connection after four silent hour
 
 If a connection ends before its reply, the command may have been carried out, so ask for the `layout`.
 
+A connection that begins with an HTTP request is closed, and nothing in it is carried out, so a web page can't move a carriage. It gets no reply, unless its first line is too long or unfinished, when it may get that error. A request line that's malformed, or isn't the connection's first line, is treated as any other line that isn't a command.
+
 ## For instructors
 
 Edit [bench.json](bench.json) or [imaging.json](imaging.json), and restart the server. If the file is wrong, it says why and exits with 2. Every length is in whole micrometres.
@@ -143,6 +145,7 @@ Only tested:
 - That the whole server's replies fit a serial order, since that also depends on the mailbox, and on the server's starting just one bench. Four simulated students act at once, on a bench with an object and a screen and on one without, while some hang up early or the server shuts down, and their replies are checked against an independent model.
 - Reading the bench file, refusing one that's wrong or past those limits, and naming the carriage at fault.
 - When a connection is closed, and what it's told then: the four hours, the two one-minute limits, what's left of an unfinished line, a line that's too long, a full server, and one machine that hoards connections (test/full.py). The proofs don't rule out a stray message as a connection ends, or a crash in the loop that reads its lines and sends its replies.
+- That an HTTP request moves nothing, and what reply it may get.
 - The log, shutting down, and the largest benches under a hundred clients and a flood (test/largest.py). Both scripts need Python 3, and test/full.py needs Linux.
 
 ## The code
