@@ -1,7 +1,7 @@
 # Notes
 
 ## Open questions about the spec
-None.
+- Is half a second's wait for a paused terminal acceptable? Rule 13 holds for a pipe or a socket. But if the log is a terminal that stops taking output, as after Ctrl-S, every student waits about that long before lines start to be dropped. The ticket asked for today's behaviour, so that stays, and README.md gives the limit.
 
 ## Rules that must always hold
 A carriage holds a lens, the object or the screen.
@@ -18,6 +18,7 @@ A carriage holds a lens, the object or the screen.
 10. `park` with no name parks the whole bench, wherever the carriages are.
 11. If I stop sending partway through a line and close my sending side, I'm told, and that line moves nothing.
 12. Nothing in an HTTP request ever moves a carriage.
+13. A log that nobody reads holds up no student, apart from that one wait for a terminal.
 
 ## Other rules
 The owner has settled these:
@@ -32,7 +33,7 @@ The owner has settled these:
 - A `park NAME` with a neighbour in the way is refused as that move would be, and moves nothing. It's logged as `park refused`, with the same fields as a refused move.
 - A connection that begins with an HTTP request is closed, and nothing in it is carried out. It gets no reply, unless its first line is too long or unfinished, when it may get that error.
 - When the server is full, a newcomer takes the place of a student who has sent no whole line for 5 seconds, even one who is still typing, if there is one. That student gets `error server-full` if they were partway through a line, and otherwise nothing.
-- Every refused `move` or `focus` is logged, with no limit, so a script that repeats one can write some 30 MB a second.
+- Each refused `move`, `park NAME` or `focus` is logged unless the log can't take it, and a log that's read late says how many lines it lost. Nothing else limits them, so a script that repeats one can write some 30 MB a second.
 
 And also:
 - A target that's both past a neighbour and outside the travel limits is reported as blocked by that neighbour, which the carriage would meet first.

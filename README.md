@@ -7,7 +7,7 @@ A TCP server that lets several students move the lenses on one optical rail at o
     stet build
     tmp/main --listen 127.0.0.1:9000 --bench bench.json
 
-There's no sign-in, so anyone who can reach the address can move lenses. The positions are kept in memory, and every carriage starts parked. Each refused `move`, `park NAME` or `focus` is logged to standard error, with the blocking carriage or other cause. Nothing limits how many, so cap the log's size if you keep it in a file.
+There's no sign-in, so anyone who can reach the address can move lenses. The positions are kept in memory, and every carriage starts parked.
 
 ## For students
 
@@ -120,6 +120,18 @@ Edit [bench.json](bench.json) or [imaging.json](imaging.json), and restart the s
 | `object` | Optional: a lit object before the first lens, with a `width_um` and a `park_um`. No lens may then be named `object` |
 | `screen` | Optional, and only with an object: a screen after the last lens, with the same two fields. No lens may then be named `screen` |
 
+### The log
+
+Each refused `move`, `park NAME` or `focus` is logged to standard error, with the blocking carriage or other cause, unless the log can't take it. To keep them all, send the log to a file, and cap its size, since nothing limits how many there are.
+
+Students don't wait for a pipe or a socket that isn't being read. The server holds 1 MB for it, or some 15,000 refusals, and drops the rest. Once it's read again, the log says how many lines it lost, just before its next line or as the server stops:
+
+    (34541 lines weren't written: standard error failed, or wasn't read in time)
+
+That count includes any of the server's other messages. A server that's told to stop waits about 5 seconds for the log to be read. After that, or if it's killed, the lines that it held are lost, and so is the count.
+
+A terminal that stops taking output, as after Ctrl-S, holds everyone up for about half a second, and then its lines are dropped and counted too. That wait may be longer if the terminal belongs to another user.
+
 ## What's proved, and what's tested
 
 Proved, for every bench and every `move` whose target fits in 64 bits:
@@ -146,7 +158,8 @@ Only tested:
 - Reading the bench file, refusing one that's wrong or past those limits, and naming the carriage at fault.
 - When a connection is closed, and what it's told then: the four hours, the two one-minute limits, what's left of an unfinished line, a line that's too long, a full server, and one machine that hoards connections (test/full.py). The proofs don't rule out a stray message as a connection ends, or a crash in the loop that reads its lines and sends its replies.
 - That an HTTP request moves nothing, and what reply it may get.
-- The log, shutting down, and the largest benches under a hundred clients and a flood (test/largest.py). Both scripts need Python 3, and test/full.py needs Linux.
+- The log, including that one which is read late says how many lines it lost, and that students get their replies while nobody reads it (test/log.py).
+- Shutting down, and the largest benches under a hundred clients and a flood (test/largest.py). The scripts need Python 3, and test/full.py needs Linux.
 
 ## The code
 
