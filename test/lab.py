@@ -1,0 +1,68 @@
+"""A small server and its students, for the scripts that fill it.
+
+A low limit on open files makes that quick. Each machine in the lab is played by a loopback address
+of its own, which needs Linux.
+"""
+import json
+import os
+import resource
+import socket
+import subprocess
+from contextlib import contextmanager
+from itertools import cycle
+
+PORT = int(os.environ["PORT"])
+COMMAND = [os.environ["PROGRAM"], "--listen", f"127.0.0.1:{PORT}", "--bench", "bench.json"]
+MAX_FILES = 64
+MACHINES = cycle(f"127.0.1.{i}" for i in range(1, 255))
+PARKED = b"ok | a=100 | image 150\n"
+FULL = b"error server-full\n"
+LENS = {"name": "a", "focal_length_um": 50, "width_um": 10, "park_um": 100}
+BENCH = {"travel_min_um": 0, "travel_max_um": 999, "clearance_um": 5, "lenses": [LENS]}
+
+
+@contextmanager
+def small_server():
+    def limit_files():
+        resource.setrlimit(resource.RLIMIT_NOFILE, (MAX_FILES, MAX_FILES))
+
+    with open("bench.json", "w") as file:
+        json.dump(BENCH, file)
+    server = subprocess.Popen(COMMAND, stdout=subprocess.PIPE, text=True, preexec_fn=limit_files)
+    try:
+        assert server.stdout.readline() == f"listening on 127.0.0.1:{PORT}\n"
+        yield
+    finally:
+        server.kill()
+        server.wait()
+
+
+class Student:
+    """Sits at a machine of their own, unless one is given."""
+
+    def __init__(self, machine=None):
+        source = (machine or next(MACHINES), 0)
+        self.socket = socket.create_connection(("127.0.0.1", PORT), 30, source_address=source)
+        self.replies = self.socket.makefile("rb")
+
+    def ask(self, text):
+        self.socket.sendall(text)
+        return self.replies.readline()
+
+    def close(self):
+        self.replies.close()
+        self.socket.close()
+
+
+def fill():
+    """Returns the students who got in before the first one was turned away."""
+    students = []
+    for _ in range(MAX_FILES):
+        student = Student()
+        reply = student.ask(b"layout\n")
+        if reply == FULL:
+            assert len(students) >= MAX_FILES // 2, len(students)
+            return students
+        assert reply == PARKED, reply
+        students.append(student)
+    raise AssertionError("nobody was turned away")
