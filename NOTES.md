@@ -32,7 +32,7 @@ The owner has settled these:
 - A `move` whose target doesn't fit in 64 bits gets `error bad-command`, which closes the connection. A `focus` on an image that far off is refused like any other.
 - A `park NAME` with a neighbour in the way is refused as that move would be, and moves nothing. It's logged as `park refused`, with the same fields as a refused move.
 - A connection that begins with an HTTP request is closed, and nothing in it is carried out. It gets no reply, unless its first line is too long or unfinished, when it may get that error.
-- When the server is full, a newcomer takes the place of a student who has sent no whole line for 5 seconds, even one who is still typing, if there is one. That student gets `error server-full` if they were partway through a line, and otherwise nothing.
+- Who keeps a place on a full server, and who gets one, goes by the five steps in README.md's "When the server is full".
 - Each refused `move`, `park NAME` or `focus` is logged unless the log can't take it, and a log that's read late says how many lines it lost. Nothing else limits them, so a script that repeats one can write some 30 MB a second.
 
 And also:
@@ -42,4 +42,3 @@ And also:
 - An unfinished line isn't logged. One of 257 bytes isn't yet too long, since its last byte could begin a CR LF, so it gets `error unfinished-line`, or nothing if it's blank. From 258 bytes it gets just `error line-too-long`.
 - A lens may be named `object` if the bench has no object, and `screen` if it has no screen. It's then an ordinary lens, which `focus` never moves.
 - A bench file may leave out `object` or `screen`, but is refused if either is `null`.
-- Once three quarters of the places are taken, an address that already has 8 connections gets `error server-full` for any more, so one machine can't crowd out the rest.

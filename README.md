@@ -91,7 +91,7 @@ If another carriage is in the way, it's refused as a move to that place would be
 
 ### Connections
 
-Blank lines are ignored. The server closes the connection after four silent hours (sooner if it's full), after a minute's silence partway through a line, once unread replies have backed up for a minute, and after these replies:
+Blank lines are ignored. The server closes the connection after four silent hours ([sooner if it's full](#when-the-server-is-full)), after a minute's silence partway through a line, once unread replies have backed up for a minute, and after these replies:
 
 | Reply | Why |
 |-|-|
@@ -119,6 +119,20 @@ Edit [bench.json](bench.json) or [imaging.json](imaging.json), and restart the s
 | `park_um` | Where the lens starts and parks, within the limits and the clearance |
 | `object` | Optional: a lit object before the first lens, with a `width_um` and a `park_um`. No lens may then be named `object` |
 | `screen` | Optional, and only with an object: a screen after the last lens, with the same two fields. No lens may then be named `screen` |
+
+### When the server is full
+
+The number of places goes by the server's memory and its limit on open files, `ulimit -Hn`: 64 files give 40 places, and 1,024 give 704. The first of these that fits decides what happens to a newcomer:
+
+1. If three quarters of the places are taken, and its address already has 8 connections, it gets `error server-full`, however idle anyone is.
+2. If a place is free, it gets that.
+3. If any student has been idle for 5 seconds, it takes the place of one.
+4. If four or more connections have yet to send their first whole line, it takes the place of one of those, however new.
+5. Otherwise it gets `error server-full`.
+
+A student's 5 seconds begin when they connect. They start again at each whole line, even a blank one, and at the first byte of any line after their first, but not at the rest of its bytes. A student whose replies have backed up unread keeps their place for longer, up to the minute after which they're disconnected anyway. One who loses their place gets `error server-full` if they were partway through a line or had never sent one, and otherwise nothing.
+
+**A class behind one shared address may be held to 8 connections,** once others have taken three quarters of the places, even if those others are idle. So allow enough open files that it doesn't come to that. For IPv6, each /48 counts as one address.
 
 ### The log
 
@@ -156,10 +170,10 @@ Checked at run time, as the server starts: the limits on the number of lenses, a
 Only tested:
 - That the whole server's replies fit a serial order, since that also depends on the mailbox, and on the server's starting just one bench. Four simulated students act at once, on a bench with an object and a screen and on one without, while some hang up early or the server shuts down, and their replies are checked against an independent model.
 - Reading the bench file, refusing one that's wrong or past those limits, and naming the carriage at fault.
-- When a connection is closed, and what it's told then: the four hours, the two one-minute limits, what's left of an unfinished line, a line that's too long, a full server, and one machine that hoards connections (test/full.py). The proofs don't rule out a stray message as a connection ends, or a crash in the loop that reads its lines and sends its replies.
+- When a connection is closed, and what it's told then: the four hours, the two one-minute limits, what's left of an unfinished line, a line that's too long, who keeps a place on a full server and who gets one (test/places.py, and slow/backed_up.py, which is run by hand), and one machine that hoards connections (test/full.py). The proofs don't rule out a stray message as a connection ends, or a crash in the loop that reads its lines and sends its replies.
 - That an HTTP request moves nothing, and what reply it may get.
 - The log, including that one which is read late says how many lines it lost, and that students get their replies while nobody reads it (test/log.py).
-- Shutting down, and the largest benches under a hundred clients and a flood (test/largest.py). The scripts need Python 3, and test/full.py needs Linux.
+- Shutting down, and the largest benches under a hundred clients and a flood (test/largest.py). The scripts need Python 3, and those that fill the server need Linux.
 
 ## The code
 

@@ -14,7 +14,7 @@ pub const options: listener.Options = listener.Options {
   read_timeout: 60s,
   evict_when_full: :any_idle,
   // This applies once three quarters of the places are taken, so that one machine can't fill the
-  // server, and a class that shares an address still fits.
+  // server. A class that shares an address gets more than 8 only until then.
   max_per_address: 8,
   shutdown_timeout: 4s,
   files_per_connection: 0,

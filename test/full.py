@@ -1,12 +1,11 @@
 #!/usr/bin/env python3
 """Fills the built server with students, and with one machine's hoard of connections."""
-import select
 import subprocess
 import time
 from contextlib import closing, suppress
 from itertools import cycle, islice
 
-from lab import COMMAND, FULL, MAX_FILES, PARKED, Student, fill, small_server
+from lab import COMMAND, FULL, MAX_FILES, PARKED, Student, ended, fill, small_server
 
 # What a connection may send before it's left open, with none of its replies read.
 HABITS = [b"", b"\n", b"move a", b"layout\n", b"layout\nmove a", b"layout\n" * 5000, b"junk\n"]
@@ -25,8 +24,7 @@ def check_place_is_given_up(students, goodbye):
     """Once everyone has gone quiet, a newcomer takes the place of just one of them."""
     time.sleep(7)  # The listener lets a student be silent for 5 s.
     assert Student().ask(b"layout\n") == PARKED
-    ended, _, _ = select.select([student.socket for student in students], [], [], 30)
-    [evicted] = [student for student in students if student.socket in ended]
+    [evicted] = ended(students)
     assert evicted.replies.read() == goodbye
 
 

@@ -6,14 +6,16 @@ of its own, which needs Linux.
 import json
 import os
 import resource
+import select
 import socket
 import subprocess
-from contextlib import contextmanager
+from contextlib import contextmanager, suppress
 from itertools import cycle
 
 PORT = int(os.environ["PORT"])
 COMMAND = [os.environ["PROGRAM"], "--listen", f"127.0.0.1:{PORT}", "--bench", "bench.json"]
 MAX_FILES = 64
+ROOM = 40  # the places that the server has with that many files
 MACHINES = cycle(f"127.0.1.{i}" for i in range(1, 255))
 PARKED = b"ok | a=100 | image 150\n"
 FULL = b"error server-full\n"
@@ -66,3 +68,29 @@ def fill():
         assert reply == PARKED, reply
         students.append(student)
     raise AssertionError("nobody was turned away")
+
+
+def ended(students):
+    """Waits for the server to close a connection, and returns the students who've lost theirs."""
+    sockets, _, _ = select.select([student.socket for student in students], [], [], 30)
+    return [student for student in students if student.socket in sockets]
+
+
+def seat(count, machine=None):
+    """Returns that many new students, who have each had a reply."""
+    students = [Student(machine) for _ in range(count)]
+    for student in students:
+        assert student.ask(b"layout\n") == PARKED
+    return students
+
+
+def is_turned_away(machine=None):
+    return Student(machine).ask(b"layout\n") == FULL
+
+
+def back_up_replies(students):
+    """Each student sends a flood, and reads nothing."""
+    for student in students:
+        student.socket.settimeout(0.2)
+        with suppress(socket.timeout):  # Then the server has already stopped reading.
+            student.socket.sendall(b"layout\n" * 50_000)
