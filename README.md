@@ -160,7 +160,7 @@ Proved, for every bench and every `move` whose target fits in 64 bits:
 - The bench carries out commands one at a time. Each starts from the layout that the one before it left.
 - The reply to a command is one line. It says whether the command was accepted, or why not. Then it gives every carriage's position from just after that command, and the image plane and any object's image for those same positions.
 - While a connection lasts, each of its commands goes to the bench once, and gets one reply before the next is read. A command that's refused, or names an unknown lens, gets its reply like any other, and isn't a reason to hang up.
-- If a student closes their sending side, and the listener is left with part of a line that isn't blank, `error unfinished-line` is sent once, after the earlier replies. That line never goes to the bench, and nothing else gets that error.
+- If a student closes their sending side, and the listener is left with part of a line that isn't blank, `error unfinished-line` is sent once, after the earlier replies. That line never goes to the bench.
 - Checking the parked layout, parsing a command, carrying it out and wording its reply can't crash, unless memory runs out, the big-number library runs out of stack, or whatever writes the log crashes.
 
 The proofs stop at Stet's libraries. They trust the mailbox to take each command to the bench and bring the right answer back, and they take the big-number library's own claims as given. The listener, which moves a connection's bytes, may end it at any point, so it isn't proved that a reply arrives.
