@@ -7,7 +7,7 @@ A TCP server that lets several students move the lenses on one optical rail at o
     stet build
     tmp/main --listen 127.0.0.1:9000 --bench bench.json
 
-There's no sign-in, so anyone who can reach the address can move lenses. The positions are kept in memory, and every carriage starts parked.
+There's no sign-in, so anyone who can reach the address can move lenses. The bench is a model in the server's memory, on which a move takes no time, and every carriage starts parked.
 
 ## For students
 
@@ -106,11 +106,11 @@ A connection that begins with an HTTP request is closed, and nothing in it is ca
 
 ## For instructors
 
-Edit [bench.json](bench.json) or [imaging.json](imaging.json), and restart the server. If the file is wrong, it says why and exits with 2. Every length is in whole micrometres.
+Edit [bench.json](bench.json) or [imaging.json](imaging.json), and restart the server. The file is only read at startup, and no client can change what it sets. If the file is wrong, it says why and exits with 2. Every length is in whole micrometres.
 
 | Field | Meaning |
 |-|-|
-| `travel_min_um`, `travel_max_um` | The lowest and highest positions for a carriage's centre |
+| `travel_min_um`, `travel_max_um` | The lowest and highest positions that a carriage's centre can reach, so allow for half a carriage at each end |
 | `clearance_um` | The gap between two carriages has to be more than this |
 | `lenses` | 1 to 100 lenses, in order from the rail's low end, each with the fields below |
 | `name` | Up to 32 ASCII letters, digits, hyphens or underscores |
@@ -136,7 +136,7 @@ A student's 5 seconds begin when they connect. They start again at each whole li
 
 ### The log
 
-Each refused `move`, `park NAME` or `focus` is logged to standard error, with the blocking carriage or other cause, unless the log can't take it. To keep them all, send the log to a file, and cap its size, since nothing limits how many there are.
+Each refused `move`, `park NAME` or `focus` is logged to standard error, with the blocking carriage or other cause, unless the log can't take it. To keep them all, send the log to a file, and cap its size, since nothing limits how many there are: a script that repeats one can write some 30 MB a second.
 
 Students don't wait for a pipe or a socket that isn't being read. The server holds 1 MB for it, or some 15,000 refusals, and drops the rest. Once it's read again, the log says how many lines it lost, just before its next line or as the server stops:
 
