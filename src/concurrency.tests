@@ -4,8 +4,7 @@ import concurrency_check { Call, Timing }
 import sim
 import tasks
 import server/scenarios { checkpoint, close, send_sigterm, wait, write_bytes }
-import ./main
-import ./samples { send_file }
+import ./scenarios/lab { send_file, with_bench_file }
 
 // A bench with three lenses, on a rail that starts at 0. If it's lit, it has an object and a
 // screen.
@@ -192,18 +191,9 @@ fn Rig.find_violation(self, calls: [Call<Command, Text>]) -> Call<Command, Text>
   })
 }
 
-fn Rig.with_server(self, scenario: fn()) {
-  scenarios.run(
-    main.main,
-    settings: ["--listen", "127.0.0.1:8090", "--bench", "bench.json"],
-    files: [("bench.json", @file)],
-    scenario,
-  )
-}
-
 test "every student gets a reply, and the replies fit a serial order" with scenarios {
   rig = each(plain, lit)
-  rig.with_server(() => {
+  with_bench_file(rig.file, () => {
     calls = simulate(only: [], () => rig.run_students([5s]))
     expect calls.all(call => call.result is not none)
     expect rig.find_violation(calls) is none
@@ -212,7 +202,7 @@ test "every student gets a reply, and the replies fit a serial order" with scena
 
 test "the replies still fit a serial order when students hang up without waiting" with scenarios {
   rig = each(plain, lit)
-  rig.with_server(() => {
+  with_bench_file(rig.file, () => {
     calls = simulate(only: [], () => rig.run_students([0s, 5s, 5s, 5s]))
     expect rig.find_violation(calls) is none
   })
@@ -232,7 +222,7 @@ fn Rig.ask_then_stop_server(self) -> Call<Command, Text> {
 
 test "the replies still fit a serial order when the server is stopped mid-session" with scenarios {
   rig = each(plain, lit)
-  rig.with_server(() => {
+  with_bench_file(rig.file, () => {
     since = checkpoint()
     (students, instructor) = simulate(
       only: [],
@@ -248,7 +238,7 @@ test "the replies still fit a serial order when the server is stopped mid-sessio
 test "commands that are sent without waiting get their replies in order, wherever the text is split"
     with scenarios {
   rig = each(plain, lit)
-  rig.with_server(() => simulate(only: [], () => {
+  with_bench_file(rig.file, () => simulate(only: [], () => {
     commands = List.filled_by(12, _ => rig.any_command())
     var positions = rig.parked, due = ""
     for command in commands { due.add(rig.reply(edit positions, command)) }
@@ -286,7 +276,7 @@ fn Rig.log_line(self, edit positions: List<Int>, command: Command) -> Text? {
 test "the log has each refused move, park or focus with its cause, and nothing else"
     with scenarios {
   rig = each(plain, lit)
-  rig.with_server(() => simulate(only: [], () => {
+  with_bench_file(rig.file, () => simulate(only: [], () => {
     since = checkpoint()
     var positions = rig.parked, due = List<Text>()
     for _ in 0..12 {
@@ -302,7 +292,7 @@ test "the log has each refused move, park or focus with its cause, and nothing e
 test "wherever a file is cut short, each line that it began gets a reply, and only whole ones count"
     with scenarios {
   rig = each(plain, lit)
-  rig.with_server(() => simulate(only: [], () => {
+  with_bench_file(rig.file, () => simulate(only: [], () => {
     since = checkpoint()
     var positions = rig.parked, text = "", due = "", logged = List<Text>()
     for _ in 0..Sim.below(5) {
@@ -325,7 +315,7 @@ test "wherever a file is cut short, each line that it began gets a reply, and on
 }
 
 test "of two students who race for the same place, exactly one gets it" with scenarios {
-  plain.with_server(() => {
+  with_bench_file(plain.file, () => {
     replies = simulate(
       only: [],
       () => tasks.map_index(2, i => plain.ask("student-{i}", :move(i, 30)) else ""),
@@ -340,7 +330,7 @@ test "of two students who race for the same place, exactly one gets it" with sce
 test "of a student who parks a lens and one who moves into its place, exactly one gets there"
     with scenarios {
   commands = [Command.park_one(1), Command.move(0, 50)]
-  plain.with_server(() => {
+  with_bench_file(plain.file, () => {
     expect plain.ask("instructor", :move(1, 70)) is not none
     replies = simulate(
       only: [],
@@ -367,7 +357,7 @@ test "with the carriages bunched at either end, each parks or is refused as the 
   })
 
   commands.push(:park_one(each(0..count)))
-  rig.with_server(() => {
+  with_bench_file(rig.file, () => {
     since = checkpoint()
     var positions = rig.parked, due = List<Text>()
     for command in commands {

@@ -2,39 +2,20 @@
 // race can be repeated.
 import json
 import server/scenarios { checkpoint, close, run_command, send_sigterm, wait, write_bytes }
-import ./samples { lens, lit_rail, rail, send_file }
+import ./samples { lens, lit_rail, rail }
+import ./scenarios/benches {
+  imaging_bench_file, misleading_names, object_but_no_screen, parked_reply, sample_bench_file,
+  telescope, unfocused_reply,
+}
+import ./scenarios/lab { expect_session, send, send_file, with_bench_file, with_server }
 import ./setup { Holder }
-
-fn telescope() -> Setup {
-  rail([lens("a", 100, focal_length_um: 300), lens("b", 200, focal_length_um: 50)])
-}
-
-const parked_reply = "ok | a=100 b=200 | image 240\n"
-
-fn with_server(setup: Setup, scenario: fn()) { with_bench_file(json.encode(setup), scenario) }
-
-fn with_bench_file(text: Str, scenario: fn()) {
-  scenarios.run(
-    main,
-    settings: ["--listen", "127.0.0.1:8090", "--bench", "bench.json"],
-    files: [("bench.json", text)],
-    scenario,
-  )
-}
-
-// Sends text on the named connection, which stays open, and returns what arrives within a second.
-fn send(connection: Str, text: Str) -> Text {
-  write_bytes(connection, text, 1s).bytes().utf8_lossy()
-}
 
 test "the lenses start parked" with scenarios {
   with_server(telescope(), () => { expect send("ann", "layout\n") == parked_reply })
 }
 
-const sample_bench_file: [u8] = embed "../bench.json"
-
 test "the sample bench gives the replies that README.md shows" with scenarios {
-  with_bench_file(sample_bench_file.utf8_lossy(), () => {
+  with_bench_file(sample_bench_file, () => {
     parked = "objective=100000 eyepiece=200000 | image 240000\n"
     afocal = "objective=100000 eyepiece=450000 | image infinity\n"
     expect send("ann", "layout\n") == "ok | {parked}"
@@ -160,7 +141,7 @@ test "a web page can't move a lens by posting to the server" with scenarios {
 
 test "a post moves nothing and gets no reply, unless its path is too long" with scenarios {
   ending = each("", "\n")
-  with_bench_file(imaging_bench_file.utf8_lossy(), () => {
+  with_bench_file(imaging_bench_file, () => {
     expect send("ann", "move object 100000\n") == unfocused_reply
     rest = " HTTP/1.1\r\nHost: lab\r\n\r\nmove b 950000{ending}"
     expect send_file("POST /{rest}") == ""
@@ -356,8 +337,6 @@ test "a name can't be empty, have 33 bytes, or hold a separator or a letter that
   expect_refusal_to_start(bench_file_with([name]), "must be 1 to 32 ASCII letters")
 }
 
-const imaging_bench_file: [u8] = embed "../imaging.json"
-
 test "the server doesn't start with a bad object or screen, and says why" with scenarios {
   object = `"object": { "width_um": 20000, "park_um": 0 },`
   (good, bad, reason) = each(
@@ -374,7 +353,7 @@ test "the server doesn't start with a bad object or screen, and says why" with s
     (`"b"`, `"object"`, "a lens can't be named object"),
     (`"b"`, `"a"`, "more than one lens is named a"),
   )
-  expect_refusal_to_start(imaging_bench_file.utf8_lossy().replace(good, bad), reason)
+  expect_refusal_to_start(imaging_bench_file.replace(good, bad), reason)
 }
 
 test "the object and the screen are moved, refused and logged as a lens is" with scenarios {
@@ -396,10 +375,6 @@ test "the object and the screen are moved, refused and logged as a lens is" with
   })
 }
 
-fn misleading_names() -> Setup {
-  rail([lens("screen", 100, focal_length_um: 300), lens("object", 200, focal_length_um: 50)])
-}
-
 test "on a bench with no object, a lens may be named object or screen" with scenarios {
   with_server(misleading_names(), () => {
     expect send("ann", "move object 300\n") == "ok | screen=100 object=300 | image 333\n"
@@ -407,8 +382,6 @@ test "on a bench with no object, a lens may be named object or screen" with scen
       == "refused blocked-by object | screen=100 object=300 | image 333\n"
   })
 }
-
-fn object_but_no_screen() -> Setup { Setup { ..lit_rail([lens("screen", 160)]), screen: none } }
 
 test "on a bench with an object but no screen, a lens may be named screen" with scenarios {
   with_server(object_but_no_screen(), () => {
@@ -438,13 +411,6 @@ test "an error's reply has the object's image too" with scenarios {
     expect send("ann", "move a 500\n")
       == "error unknown-lens | object=10 screen=160 | image 260 | object-image 460 real inverted 2.000\n"
   })
-}
-
-// Each line that begins with > is a command, and the next is its reply.
-fn expect_session(session: Str) {
-  for exchange in session.lines().chunks(2) {
-    expect send("ann", "{exchange[0].trim_prefix("> ")}\n") == "{exchange[1]}\n"
-  }
 }
 
 const imaging_session = """
@@ -484,7 +450,7 @@ const imaging_session = """
 
 test "an image is caught on the screen, and each refused focus is logged with its cause"
     with scenarios {
-  with_bench_file(imaging_bench_file.utf8_lossy(), () => {
+  with_bench_file(imaging_bench_file, () => {
     since = checkpoint()
     expect_session(imaging_session)
     expect since.log_lines() == [
@@ -506,11 +472,11 @@ test "the imaging bench gives the replies that README.md shows" with scenarios {
   (section, _) = (rest else "").cut_text("###")
   lines = section.lines().filter_map(line => line.strip_prefix("    "))
   expect lines.size == size
-  with_bench_file(imaging_bench_file.utf8_lossy(), () => expect_session(lines.join("\n")))
+  with_bench_file(imaging_bench_file, () => expect_session(lines.join("\n")))
 }
 
 test "the first sample bench has no screen to focus, and no object to move" with scenarios {
-  with_bench_file(sample_bench_file.utf8_lossy(), () => {
+  with_bench_file(sample_bench_file, () => {
     since = checkpoint()
     parked = "objective=100000 eyepiece=200000 | image 240000\n"
     expect send("ann", "focus\n") == "error no-screen | {parked}"
@@ -571,7 +537,7 @@ const parking_session = """
   """
 
 test "parking one carriage leaves the others where they are, whoever moved them" with scenarios {
-  with_bench_file(imaging_bench_file.utf8_lossy(), () => {
+  with_bench_file(imaging_bench_file, () => {
     since = checkpoint()
     expect_session(parking_session)
 
@@ -590,7 +556,7 @@ test "parking one carriage leaves the others where they are, whoever moved them"
 }
 
 test "the first sample bench parks one lens, and has no screen or object to park" with scenarios {
-  with_bench_file(sample_bench_file.utf8_lossy(), () => {
+  with_bench_file(sample_bench_file, () => {
     afocal = "objective=100000 eyepiece=450000 | image infinity\n"
     expect send("ann", "move eyepiece 450000\n") == "ok | {afocal}"
     expect send("ann", "move objective 50000\n")
@@ -639,7 +605,7 @@ const blocked_parking_session = """
 
 test "a park with a neighbour in the way is refused and logged, as that move would be"
     with scenarios {
-  with_bench_file(imaging_bench_file.utf8_lossy(), () => {
+  with_bench_file(imaging_bench_file, () => {
     since = checkpoint()
     _ = send("ann", "move object 100000\nfocus\n")
     expect_session(blocked_parking_session)
@@ -655,8 +621,6 @@ test "a carriage can park a micrometre outside a neighbour's clearance" with sce
 }
 
 const unfinished = "error unfinished-line\n"
-
-const unfocused_reply = "ok | object=100000 a=300000 b=850000 screen=1900000 | image 1210000 | object-image 1316667 real upright 1.333\n"
 
 test "leftovers get nothing if they're blank, and just one error up to and past the longest line"
     with scenarios {
@@ -683,7 +647,7 @@ test "a shutdown says nothing to a student who's partway through a line" with sc
 
 test "a file's last line gets an error if it has no newline, and isn't carried out or logged"
     with scenarios {
-  with_bench_file(imaging_bench_file.utf8_lossy(), () => {
+  with_bench_file(imaging_bench_file, () => {
     since = checkpoint()
     expect send_file("move object 100000\nfocus") == unfocused_reply + unfinished
 

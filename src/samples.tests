@@ -1,6 +1,4 @@
-// Setups and helpers that several tests use.
-import tasks
-import server/scenarios
+// Setups that several tests use.
 import ./setup { FocalLength, Holder, Lens, Name, Setup, Width }
 
 pub fn lens(
@@ -24,22 +22,4 @@ pub fn lit_rail(lenses: [Lens]) -> Setup {
     object: Holder { width_um: 20, park_um: 10 },
     screen: Holder { width_um: 40, park_um: 990 },
   }
-}
-
-// Sends text on a new connection and closes its sending side, as a client that sends a file does.
-// Returns all that arrives before the server closes the connection.
-pub fn send_file(text: [u8]) -> Text {
-  :ok(socket) = Net.connect("127.0.0.1", scenarios.port) else panic("the server is listening")
-  expect Net.write(socket, text) is :sent
-  Net.shutdown(socket)
-
-  var replies = List<u8>()
-  loop {
-    outcome = tasks.limit_waits(5s, () => Net.read(socket, edit replies, 4096))
-    if outcome is :closed { break }
-    expect outcome is :ok(_)
-  }
-
-  Net.close(socket)
-  replies.utf8_lossy()
 }
