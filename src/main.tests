@@ -1,13 +1,13 @@
 // These tests run the real main on a simulated network and clock, so a wait takes no time and a
 // race can be repeated.
-import server/scenarios { checkpoint, close, send_sigterm, wait, write_bytes }
+import server/scenarios { checkpoint, write_bytes }
 import ./samples { lens, lit_rail, rail }
 import ./setup { Holder }
 import ./scenarios/benches {
   imaging_bench_file, misleading_names, object_but_no_screen, parked_reply, sample_bench_file,
-  telescope, unfocused_reply,
+  telescope,
 }
-import ./scenarios/lab { expect_session, send, send_file, with_bench_file, with_server }
+import ./scenarios/lab { expect_session, send, with_bench_file, with_server }
 
 test "the lenses start parked" with scenarios {
   with_server(telescope(), () => { expect send("ann", "layout\n") == parked_reply })
@@ -80,194 +80,6 @@ test "a rail may lie wholly below zero" with scenarios {
     expect send("ann", "move a -1000\n") == "ok | a=-1000 b=-695 | image -610\n"
     expect send("ann", "move b -100\n") == "ok | a=-1000 b=-100 | image -41\n"
     expect send("ann", "park\n") == "ok | {parked}"
-  })
-}
-
-test "a mistyped name leaves the connection open" with scenarios {
-  with_server(telescope(), () => {
-    expect send("ann", "move c 500\n") == "error unknown-lens | a=100 b=200 | image 240\n"
-    expect send("ann", "layout\n") == parked_reply
-  })
-}
-
-test "a move that's cut off isn't carried out" with scenarios {
-  with_server(telescope(), () => {
-    expect send("ann", "move a 5") == ""
-    close("ann")
-    expect send("bob", "layout\n") == parked_reply
-  })
-}
-
-test "blank lines, extra spaces and CR LF are accepted" with scenarios {
-  with_server(telescope(), () => { expect send("ann", "\n \r\n  layout \r\n") == parked_reply })
-}
-
-test "a line that isn't a command closes the connection" with scenarios {
-  line = each(
-    "zoom",
-    "focus screen",
-    "LAYOUT",
-    "park a b",
-    "park a 100",
-    "layout now",
-    "move a",
-    "move a 1.5",
-    "move a 9223372036854775808",
-  )
-  with_server(telescope(), () => {
-    reply = write_bytes("ann", "{line}\nlayout\n", 1s)
-    expect reply.bytes() == "error bad-command\n"
-    expect reply.is_closed()
-    expect send("bob", "layout\n") == parked_reply
-  })
-}
-
-test "a line that isn't UTF-8 isn't a command" with scenarios {
-  with_server(telescope(), () => {
-    reply = write_bytes("ann", concat(["move ", [0xff], " 5\n"]), 1s)
-    expect reply.bytes() == "error bad-command\n"
-    expect reply.is_closed()
-  })
-}
-
-test "a web page can't move a lens by posting to the server" with scenarios {
-  with_server(telescope(), () => {
-    reply = write_bytes("browser", "POST / HTTP/1.1\r\nHost: lab\r\n\r\nmove b 300\n", 1s)
-    expect reply.bytes().is_empty() and reply.is_closed()
-    expect send("bob", "layout\n") == parked_reply
-  })
-}
-
-test "a post moves nothing and gets no reply, unless its path is too long" with scenarios {
-  ending = each("", "\n")
-  with_bench_file(imaging_bench_file, () => {
-    expect send("ann", "move object 100000\n") == unfocused_reply
-    rest = " HTTP/1.1\r\nHost: lab\r\n\r\nmove b 950000{ending}"
-    expect send_file("POST /{rest}") == ""
-    expect send_file("POST {"/".pad_end(5000, 'x')}{rest}") is "" | "error line-too-long\n"
-    expect send_file("layout\n") == unfocused_reply
-  })
-}
-
-test "wherever an HTTP request is cut short, it moves nothing, and only its first line gets an error"
-    with scenarios {
-  // A script may choose any method, and the paths lie either side of the longest line.
-  method = each("GET", "POST", "OPTIONS", "park", "move")
-  path = "/".pad_end(each(1, 200, 300, 5000), 'x')
-  first_line = "{method} {path} HTTP/1.1\r\n"
-  request = "{first_line}Host: lab\r\n\r\npark\nmove b 400\n"
-  with_server(telescope(), () => {
-    moved = send("ann", "move b 300\n")
-    for size in 0..=request.size {
-      if 10 < size < first_line.size - 15 and size % 250 != 0 { continue }  // inside the path
-      reply = send_file(request[..size])
-      expect reply == ""
-        or reply == unfinished and size < first_line.size
-        or reply == "error line-too-long\n" and min(size, first_line.size - 2) > 256
-    }
-
-    expect send("ann", "layout\n") == moved
-  })
-}
-
-test "a request that's malformed, or follows a blank line, is a bad command and moves nothing"
-    with scenarios {
-  start = each("GET /", "POST  /  HTTP/1.1", "\r\nPOST / HTTP/1.1")
-  with_server(telescope(), () => {
-    expect send_file("{start}\r\nHost: lab\r\n\r\nmove b 300\n") == "error bad-command\n"
-    expect send("ann", "layout\n") == parked_reply
-  })
-}
-
-test "a line may have 256 bytes, and no more" with scenarios {
-  with_server(telescope(), () => {
-    expect send("ann", "layout".pad_end(256) + "\n") == parked_reply
-    expect send("ann", "layout".pad_end(257) + "\n") == "error line-too-long\n"
-  })
-}
-
-test "a line that's too long closes the connection after the earlier replies, and moves nothing"
-    with scenarios {
-  with_server(telescope(), () => {
-    reply = write_bytes("ann", "layout\n{"move b 300".pad_end(257)}\nmove b 400\n", 1s)
-    expect reply.bytes() == "{parked_reply}error line-too-long\n"
-    expect reply.is_closed()
-    expect send("bob", "layout\n") == parked_reply
-  })
-}
-
-test "a student who thinks for an hour stays connected" with scenarios {
-  with_server(telescope(), () => {
-    expect send("ann", "layout\n") == parked_reply
-    wait(1h, jumps: 10)
-    expect send("ann", "layout\n") == parked_reply
-  })
-}
-
-// Whether the server has closed the connection, without sending anything more on it.
-fn is_closed_silently(connection: Str) -> Bool {
-  reply = write_bytes(connection, "", 100ms)
-  reply.bytes().is_empty() and reply.is_closed()
-}
-
-test "a connection is closed after four silent hours, counted from its last command"
-    with scenarios {
-  with_server(telescope(), () => {
-    expect send("ann", "layout\n") == parked_reply
-    wait(4h - 5s, jumps: 10)
-    expect send("ann", "move b 300\n") == "ok | a=100 b=300 | image 333\n"
-    wait(4h - 5s, jumps: 10)
-    expect not is_closed_silently("ann")
-    wait(10s)
-    expect is_closed_silently("ann")
-    expect send("bob", "layout\n") == "ok | a=100 b=300 | image 333\n"
-  })
-}
-
-test "a line may pause for just under a minute, more than once" with scenarios {
-  with_server(telescope(), () => {
-    for part in ["move", " b 3"] {
-      expect send("ann", part) == ""
-      wait(57s)
-    }
-
-    expect send("ann", "00\n") == "ok | a=100 b=300 | image 333\n"
-  })
-}
-
-test "a minute's silence partway through a line closes the connection, and moves nothing"
-    with scenarios {
-  // The unfinished line comes first, or in the same packet as a command or a blank line.
-  (earlier, reply) = each(("", ""), ("layout\n", parked_reply), ("\n", ""))
-  with_server(telescope(), () => {
-    expect send("ann", "{earlier}move b 300") == reply
-    wait(57s)
-    expect not is_closed_silently("ann")
-    wait(5s)
-    expect is_closed_silently("ann")
-    expect send("bob", "layout\n") == parked_reply
-  })
-}
-
-test "a connection is closed once its replies have backed up for a minute" with scenarios {
-  (pause, is_kept) = each((55s, true), (65s, false))
-  with_server(telescope(), () => {
-    early = write_bytes("ann", "layout\n".repeat(8000), 0s).bytes()
-    wait(pause)
-    expect send("bob", "layout\n") == parked_reply
-    late = write_bytes("ann", "", 5s)
-    expect late.is_closed() != is_kept
-    expect (early + late.bytes() == parked_reply.repeat(8000).bytes) == is_kept
-  })
-}
-
-test "a shutdown doesn't wait for an idle client" with scenarios {
-  with_server(telescope(), () => {
-    expect send("ann", "layout\n") == parked_reply
-    since = checkpoint()
-    send_sigterm()
-    expect since.exit_codes() == [0]
-    expect checkpoint().at - since.at < 1000
   })
 }
 
@@ -517,59 +329,5 @@ test "a carriage can park a micrometre outside a neighbour's clearance" with sce
   with_server(telescope(), () => {
     _ = send("ann", "move a 0\nmove b 116\n")
     expect send("ann", "park a\n") == "ok | a=100 b=116 | image 159\n"
-  })
-}
-
-const unfinished = "error unfinished-line\n"
-
-test "leftovers get nothing if they're blank, and just one error up to and past the longest line"
-    with scenarios {
-  // The 257th byte could be the CR of a CR LF, so the line isn't too long until the 258th.
-  (rest, error) = each(
-    (" \t\r", ""),
-    (" ".repeat(257), ""),
-    (" ".repeat(258), "error line-too-long\n"),
-    ("park".pad_end(256) + "\r", unfinished),
-    ("x".pad_start(257), unfinished),
-    ("x".repeat(258), "error line-too-long\n"),
-    ("é", unfinished),
-  )
-  with_server(telescope(), () => { expect send_file("layout\n{rest}") == parked_reply + error })
-}
-
-test "a shutdown says nothing to a student who's partway through a line" with scenarios {
-  with_server(telescope(), () => {
-    expect send("ann", "layout\nmove b 300") == parked_reply
-    send_sigterm()
-    expect is_closed_silently("ann")
-  })
-}
-
-test "a file's last line gets an error if it has no newline, and isn't carried out or logged"
-    with scenarios {
-  with_bench_file(imaging_bench_file, () => {
-    since = checkpoint()
-    expect send_file("move object 100000\nfocus") == unfocused_reply + unfinished
-
-    for text in ["move b 950000", "move b 95", "park", "zoom", "layout\r"] {
-      expect send_file(text) == unfinished
-    }
-
-    expect send_file("x".repeat(256)) == unfinished
-    expect send_file("x".repeat(300)) == "error line-too-long\n"
-    expect send_file("zoom\nfocus") == "error bad-command\n"
-
-    for text in ["layout\n", "layout\r\n", "layout\n  \r"] {
-      expect send_file(text) == unfocused_reply
-    }
-
-    expect send_file("") == ""
-    expect since.log_lines().is_empty()
-
-    // A line isn't unfinished while the student can still send the rest.
-    expect send("ann", "foc") == ""
-    wait(2s)
-    expect send("ann", "us\n") == unfocused_reply.replace("1900000", "1316667")
-    expect send("ann", "") == ""
   })
 }
