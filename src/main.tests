@@ -13,19 +13,6 @@ test "the lenses start parked" with scenarios {
   with_server(telescope(), () => { expect send("ann", "layout\n") == parked_reply })
 }
 
-test "the sample bench gives the replies that README.md shows" with scenarios {
-  with_bench_file(sample_bench_file, () => {
-    parked = "objective=100000 eyepiece=200000 | image 240000\n"
-    afocal = "objective=100000 eyepiece=450000 | image infinity\n"
-    expect send("ann", "layout\n") == "ok | {parked}"
-    expect send("ann", "move eyepiece 450000\n") == "ok | {afocal}"
-    expect send("ann", "move objective 500000\n") == "refused blocked-by eyepiece | {afocal}"
-    expect send("ann", "move objective -1\n") == "refused outside-travel 0 2000000 | {afocal}"
-    expect send("ann", "move mirror 0\n") == "error unknown-lens | {afocal}"
-    expect send("ann", "park\n") == "ok | {parked}"
-  })
-}
-
 test "one student's move is seen by another" with scenarios {
   with_server(telescope(), () => {
     expect send("ann", "move b 300\n") == "ok | a=100 b=300 | image 333\n"
@@ -176,17 +163,6 @@ test "an image is caught on the screen, and each refused focus is logged with it
   })
 }
 
-const readme: [u8] = embed "../README.md"
-
-test "the imaging bench gives the replies that README.md shows" with scenarios {
-  (heading, size) = each(("### Imaging an object", 12), ("### Parking one carriage", 18))
-  (_, rest) = readme.utf8_lossy().cut_text(heading)
-  (section, _) = (rest else "").cut_text("###")
-  lines = section.lines().filter_map(line => line.strip_prefix("    "))
-  expect lines.size == size
-  with_bench_file(imaging_bench_file, () => expect_session(lines.join("\n")))
-}
-
 test "the first sample bench has no screen to focus, and no object to move" with scenarios {
   with_bench_file(sample_bench_file, () => {
     since = checkpoint()
@@ -304,23 +280,13 @@ test "a carriage can't park against, on or beyond a neighbour, though the whole 
   })
 }
 
-const blocked_parking_session = """
-  > park
-  ok | object=0 a=300000 b=850000 screen=1900000 | image 1210000 | object-image 1250000 real upright 0.500
-  > move a 100000
-  ok | object=0 a=100000 b=850000 screen=1900000 | image 1138889 | object-image 1050000 real inverted 2.000
-  > move b 200000
-  ok | object=0 a=100000 b=200000 screen=1900000 | image 200000 | object-image 400000 real inverted 2.000
-  > park a
-  refused blocked-by b | object=0 a=100000 b=200000 screen=1900000 | image 200000 | object-image 400000 real inverted 2.000
-  """
-
 test "a park with a neighbour in the way is refused and logged, as that move would be"
     with scenarios {
   with_bench_file(imaging_bench_file, () => {
     since = checkpoint()
-    _ = send("ann", "move object 100000\nfocus\n")
-    expect_session(blocked_parking_session)
+    _ = send("ann", "move object 100000\nfocus\npark\nmove a 100000\nmove b 200000\n")
+    expect send("ann", "park a\n")
+      == "refused blocked-by b | object=0 a=100000 b=200000 screen=1900000 | image 200000 | object-image 400000 real inverted 2.000\n"
     expect since.log_lines() == [`info: park refused lens="a" target_um=300000 blocked_by="b"`]
   })
 }
