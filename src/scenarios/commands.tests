@@ -1,10 +1,21 @@
 // Which lines are commands, and what happens to one that isn't, or is too long.
-import server/scenarios { write_bytes }
-import ./benches { parked_reply, telescope }
-import ./lab { send, with_server }
+import server/scenarios { checkpoint, write_bytes }
+import ./benches { imaging_bench_file, parked_reply, telescope }
+import ./lab { send, with_bench_file, with_server }
 
 test "blank lines, extra spaces and CR LF are accepted" with scenarios {
   with_server(telescope(), () => { expect send("ann", "\n \r\n  layout \r\n") == parked_reply })
+}
+
+test "tabs separate words, and a position may have a plus sign or leading zeros" with scenarios {
+  with_bench_file(imaging_bench_file, () => {
+    since = checkpoint()
+    expect send("ann", "move\tb\t+950000\n")
+      == "ok | object=0 a=300000 b=950000 screen=1900000 | image 1264286 | object-image 1283333 real upright 0.333\n"
+    expect send("ann", "move b 00850000\n")
+      == "ok | object=0 a=300000 b=850000 screen=1900000 | image 1210000 | object-image 1250000 real upright 0.500\n"
+    expect since.log_lines().is_empty()
+  })
 }
 
 test "a mistyped name leaves the connection open" with scenarios {

@@ -1,7 +1,7 @@
 // How a connection ends: partway through a line, after a silence, with its replies unread, or at a
 // shutdown. commands.tests has the lines that end one, and test/ has the scripts for a full server.
 import server/scenarios { checkpoint, close, send_sigterm, wait, write_bytes }
-import ./benches { imaging_bench_file, parked_reply, telescope, unfocused_reply }
+import ./benches { imaging_bench_file, parked_reply, sample_bench_file, telescope, unfocused_reply }
 import ./lab { send, send_file, with_bench_file, with_server }
 
 const unfinished = "error unfinished-line\n"
@@ -62,6 +62,13 @@ test "leftovers get nothing if they're blank, and just one error up to and past 
     ("é", unfinished),
   )
   with_server(telescope(), () => { expect send_file("layout\n{rest}") == parked_reply + error })
+}
+
+test "leftovers that aren't UTF-8 are an unfinished line too" with scenarios {
+  with_bench_file(sample_bench_file, () => {
+    expect send_file(concat(["layout\n", [0xff, 0xfe]]))
+      == "ok | objective=100000 eyepiece=200000 | image 240000\n{unfinished}"
+  })
 }
 
 test "a line may pause for just under a minute, more than once" with scenarios {

@@ -88,6 +88,29 @@ test "an image is caught on the screen, and each refused focus is logged with it
   })
 }
 
+// The exact image is at about 447777.6, and it's the rounded position that counts.
+const tight_focus_session = """
+  > move b 427778
+  ok | object=0 a=300000 b=427778 screen=1900000 | image 395520 | object-image 447778 real inverted 0.450
+  > focus
+  refused blocked-by b | object=0 a=300000 b=427778 screen=1900000 | image 395520 | object-image 447778 real inverted 0.450
+  > move b 427777
+  ok | object=0 a=300000 b=427777 screen=1900000 | image 395520 | object-image 447778 real inverted 0.450
+  > focus
+  ok | object=0 a=300000 b=427777 screen=447778 | image 395520 | object-image 447778 real inverted 0.450
+  > focus
+  ok | object=0 a=300000 b=427777 screen=447778 | image 395520 | object-image 447778 real inverted 0.450
+  """
+
+test "a focus is refused at exactly the clearance, and accepted twice with a micrometre more"
+    with scenarios {
+  with_bench_file(imaging_bench_file, () => {
+    since = checkpoint()
+    expect_session(tight_focus_session)
+    expect since.log_lines() == [`info: focus refused target_um=447778 blocked_by="b"`]
+  })
+}
+
 test "the first sample bench has no screen to focus, and no object to move" with scenarios {
   with_bench_file(sample_bench_file, () => {
     since = checkpoint()

@@ -5,12 +5,19 @@ import ../main
 import ./benches { imaging_bench_file, misleading_names, object_but_no_screen, telescope }
 import ./lab { send, with_bench_file, with_server }
 
-fn expect_refusal_to_start(bench_file: Str, reason: Str) {
+fn expect_refusal_to_start(bench_file: Str, reason: Str, bench_option: Str = "--bench bench.json") {
   scenarios.run(main.main, autostart: false, files: [("bench.json", bench_file)], () => {
-    result = run_command("--listen 127.0.0.1:8090 --bench bench.json")
+    result = run_command("--listen 127.0.0.1:8090 {bench_option}")
     expect result.exit_code == 2
+    expect result.stdout == ""
     expect result.stderr.contains(reason)
   })
+}
+
+test "the server doesn't start without a bench file that it can read" with scenarios {
+  (option, reason) =
+    each(("", "--bench is needed"), ("--bench nope.json", `"nope.json" can't be read`))
+  expect_refusal_to_start(imaging_bench_file, reason, option)
 }
 
 test "the server doesn't start with a bad bench file, and says why" with scenarios {
@@ -35,6 +42,7 @@ test "the server doesn't start with a bad object or screen, and says why" with s
   (good, bad, reason) = each(
     (object, "", "can't have a screen but no object"),
     (object, `"object": null,`, "object is null"),
+    (`{ "width_um": 10000, "park_um": 1900000 }`, "null", "screen is null"),
     (`"park_um": 0`, `"park_um": 275000`, "lens a has to park past object"),
     (`"park_um": 0`, `"park_um": 1000000`, "lens a has to park past object"),
     (`"park_um": 0`, `"park_um": -1`, "the object parks outside the travel limits"),
@@ -47,6 +55,30 @@ test "the server doesn't start with a bad object or screen, and says why" with s
     (`"b"`, `"a"`, "more than one lens is named a"),
   )
   expect_refusal_to_start(imaging_bench_file.replace(good, bad), reason)
+}
+
+// Returns imaging.json with a parking place and a lens's name changed, each from old to new.
+fn edited_imaging_file(park_um: (Int, Int), name: (Str, Str)) -> Text {
+  imaging_bench_file
+    .replace("\"park_um\": {park_um.0} ", "\"park_um\": {park_um.1} ")
+    .replace("\"{name.0}\"", "\"{name.1}\"")
+}
+
+test "of several carriages at fault, the first is named, and a clash counts against the later name"
+    with scenarios {
+  (file, reason) = each(
+    (edited_imaging_file((300_000, 10_000), ("b", "a")), "lens a has to park past object"),
+    (edited_imaging_file((0, -1), ("a", "object")), "the object parks outside the travel limits"),
+    (edited_imaging_file((850_000, -1), ("a", "screen")), "lens b parks outside the travel limits"),
+  )
+  expect_refusal_to_start(file, reason)
+}
+
+test "a carriage's name is checked before the travel limits, and those before the clearance"
+    with scenarios {
+  (name, reason) =
+    each(("a", "more than one lens is named a"), ("b", "lens b parks outside the travel limits"))
+  expect_refusal_to_start(edited_imaging_file((850_000, -1), ("b", name)), reason)
 }
 
 // The text is written by hand, since a Setup can't hold too many lenses or a bad name.
