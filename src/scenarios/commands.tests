@@ -1,7 +1,9 @@
 // Which lines are commands, and what happens to one that isn't, or is too long.
+import sim
 import server/scenarios { checkpoint, write_bytes }
 import ./benches { imaging_bench_file, parked_reply, telescope }
 import ./lab { send, with_bench_file, with_server }
+import ./model { lit, plain }
 
 test "blank lines, extra spaces and CR LF are accepted" with scenarios {
   with_server(telescope(), () => { expect send("ann", "\n \r\n  layout \r\n") == parked_reply })
@@ -68,4 +70,19 @@ test "a line that's too long closes the connection after the earlier replies, an
     expect reply.is_closed()
     expect send("bob", "layout\n") == parked_reply
   })
+}
+
+test "commands that are sent without waiting get their replies in order, wherever the text is split"
+    with scenarios {
+  rig = each(plain, lit)
+  with_bench_file(rig.file, () => simulate(only: [], () => {
+    commands = List.filled_by(12, _ => rig.any_command())
+    var positions = rig.parked, due = ""
+    for command in commands { due.add(rig.reply(edit positions, command)) }
+
+    text = commands.map(command => rig.line(command)).join("")
+    split = Sim.below(text.size)
+    first = write_bytes("student", text[..split], 1s).bytes()
+    expect first + write_bytes("student", text[split..], 1s).bytes() == due
+  }))
 }

@@ -1,8 +1,10 @@
 // How a connection ends: partway through a line, after a silence, with its replies unread, or at a
 // shutdown. commands.tests has the lines that end one, and test/ has the scripts for a full server.
+import sim
 import server/scenarios { checkpoint, close, send_sigterm, wait, write_bytes }
 import ./benches { imaging_bench_file, parked_reply, sample_bench_file, telescope, unfocused_reply }
 import ./lab { send, send_file, with_bench_file, with_server }
+import ./model { lit, plain }
 
 const unfinished = "error unfinished-line\n"
 
@@ -47,6 +49,31 @@ test "a file's last line gets an error if it has no newline, and isn't carried o
     expect send("ann", "us\n") == unfocused_reply.replace("1900000", "1316667")
     expect send("ann", "") == ""
   })
+}
+
+test "wherever a file is cut short, each line that it began gets a reply, and only whole ones count"
+    with scenarios {
+  rig = each(plain, lit)
+  with_bench_file(rig.file, () => simulate(only: [], () => {
+    since = checkpoint()
+    var positions = rig.parked, text = "", due = "", logged = List<Text>()
+    for _ in 0..Sim.below(5) {
+      command = rig.any_command()
+      text.add(rig.any_spelling(command))
+      var before = copy positions
+      if rig.log_line(edit before, command) is some(line) { logged.push(line) }
+      due.add(rig.reply(edit positions, command))
+    }
+
+    // A cut in the blanks before this command loses nothing.
+    last = rig.any_spelling(rig.any_command())
+    rest = last[..Sim.below(last.size)]
+    if rest.bytes.any(byte => byte.is_letter()) { due.add("error unfinished-line\n") }
+
+    expect send_file(text + rest) == due
+    expect since.log_lines() == logged
+    expect rig.ask("instructor", :layout) == rig.reply(edit positions, :layout)
+  }))
 }
 
 test "leftovers get nothing if they're blank, and just one error up to and past the longest line"

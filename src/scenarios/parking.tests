@@ -4,6 +4,7 @@ import ./benches {
   imaging_bench_file, misleading_names, parked_reply, sample_bench_file, telescope,
 }
 import ./lab { expect_session, send, with_bench_file, with_server }
+import ./model { Command, lit, plain }
 
 test "parking resets the bench for everyone" with scenarios {
   with_server(telescope(), () => {
@@ -104,5 +105,32 @@ test "a park with a neighbour in the way is refused and logged, as that move wou
     expect send("ann", "park a\n")
       == "refused blocked-by b | object=0 a=100000 b=200000 screen=1900000 | image 200000 | object-image 400000 real inverted 2.000\n"
     expect since.log_lines() == [`info: park refused lens="a" target_um=300000 blocked_by="b"`]
+  })
+}
+
+// Random commands seldom leave a carriage with its way back blocked.
+test "with the carriages bunched at either end, each parks or is refused as the model says"
+    with scenarios {
+  (rig, is_low_end) = (each(plain, lit), each(true, false))
+  count = rig.names.size
+  var commands = List.filled_by(count, i => {
+    if is_low_end {
+      Command.move(i, 12 * i)
+    } else {
+      Command.move(count - 1 - i, rig.rail_end - 12 * i)
+    }
+  })
+
+  commands.push(:park_one(each(0..count)))
+  with_bench_file(rig.file, () => {
+    since = checkpoint()
+    var positions = rig.parked, due = List<Text>()
+    for command in commands {
+      var before = copy positions
+      if rig.log_line(edit before, command) is some(line) { due.push(line) }
+      expect rig.ask("student", command) == rig.reply(edit positions, command)
+    }
+
+    expect since.log_lines() == due
   })
 }
