@@ -75,11 +75,9 @@ test "a line that's too long closes the connection after the earlier replies, an
 test "commands that are sent without waiting get their replies in order, wherever the text is split"
     with scenarios {
   rig = each(plain, lit)
-  with_bench_file(rig.file, () => simulate(only: [], () => {
+  with_bench_file(rig.file(), () => simulate(only: [], () => {
     commands = List.filled_by(12, _ => rig.any_command())
-    var positions = rig.parked, due = ""
-    for command in commands { due.add(rig.reply(edit positions, command)) }
-
+    due = rig.due(commands).replies.join("")
     text = commands.map(command => rig.line(command)).join("")
     split = Sim.below(text.size)
     first = write_bytes("student", text[..split], 1s).bytes()

@@ -22,14 +22,14 @@ fn Rig.run_students(self, patiences: [Duration]) -> List<Call<Command, Text>> {
 // Returns the first call that no serial order explains.
 fn Rig.find_violation(self, calls: [Call<Command, Text>]) -> Call<Command, Text>? {
   concurrency_check.find_violation(@parked, calls, (positions, call) => {
-    due = @reply(edit positions, call.request)
-    call.result is some(reply) and reply == due
+    outcome = @carry_out(edit positions, call.request)
+    call.result is some(reply) and reply == @reply(outcome, positions)
   })
 }
 
 test "every student gets a reply, and the replies fit a serial order" with scenarios {
   rig = each(plain, lit)
-  with_bench_file(rig.file, () => {
+  with_bench_file(rig.file(), () => {
     calls = simulate(only: [], () => rig.run_students([5s]))
     expect calls.all(call => call.result is not none)
     expect rig.find_violation(calls) is none
@@ -38,7 +38,7 @@ test "every student gets a reply, and the replies fit a serial order" with scena
 
 test "the replies still fit a serial order when students hang up without waiting" with scenarios {
   rig = each(plain, lit)
-  with_bench_file(rig.file, () => {
+  with_bench_file(rig.file(), () => {
     calls = simulate(only: [], () => rig.run_students([0s, 5s, 5s, 5s]))
     expect rig.find_violation(calls) is none
   })
@@ -58,7 +58,7 @@ fn Rig.ask_then_stop_server(self) -> Call<Command, Text> {
 
 test "the replies still fit a serial order when the server is stopped mid-session" with scenarios {
   rig = each(plain, lit)
-  with_bench_file(rig.file, () => {
+  with_bench_file(rig.file(), () => {
     since = checkpoint()
     (students, instructor) = simulate(
       only: [],
@@ -72,7 +72,7 @@ test "the replies still fit a serial order when the server is stopped mid-sessio
 }
 
 test "of two students who race for the same place, exactly one gets it" with scenarios {
-  with_bench_file(plain.file, () => {
+  with_bench_file(plain.file(), () => {
     replies = simulate(
       only: [],
       () => tasks.map_index(2, i => plain.ask("student-{i}", :move(i, 30)) else ""),
@@ -87,7 +87,7 @@ test "of two students who race for the same place, exactly one gets it" with sce
 test "of a student who parks a lens and one who moves into its place, exactly one gets there"
     with scenarios {
   commands = [Command.park_one(1), Command.move(0, 50)]
-  with_bench_file(plain.file, () => {
+  with_bench_file(plain.file(), () => {
     expect plain.ask("instructor", :move(1, 70)) is not none
     replies = simulate(
       only: [],

@@ -54,25 +54,20 @@ test "a file's last line gets an error if it has no newline, and isn't carried o
 test "wherever a file is cut short, each line that it began gets a reply, and only whole ones count"
     with scenarios {
   rig = each(plain, lit)
-  with_bench_file(rig.file, () => simulate(only: [], () => {
+  with_bench_file(rig.file(), () => simulate(only: [], () => {
     since = checkpoint()
-    var positions = rig.parked, text = "", due = "", logged = List<Text>()
-    for _ in 0..Sim.below(5) {
-      command = rig.any_command()
-      text.add(rig.any_spelling(command))
-      var before = copy positions
-      if rig.log_line(edit before, command) is some(line) { logged.push(line) }
-      due.add(rig.reply(edit positions, command))
-    }
+    commands = List.filled_by(Sim.below(5), _ => rig.any_command())
+    text = commands.map(command => rig.any_spelling(command)).join("")
+    due = rig.due(commands)
 
     // A cut in the blanks before this command loses nothing.
     last = rig.any_spelling(rig.any_command())
     rest = last[..Sim.below(last.size)]
-    if rest.bytes.any(byte => byte.is_letter()) { due.add("error unfinished-line\n") }
+    error = if rest.bytes.any(byte => byte.is_letter()) { unfinished } else { "" }
 
-    expect send_file(text + rest) == due
-    expect since.log_lines() == logged
-    expect rig.ask("instructor", :layout) == rig.reply(edit positions, :layout)
+    expect send_file(text + rest) == due.replies.join("") + error
+    expect since.log_lines() == due.log
+    expect rig.ask("instructor", :layout) == due.layout
   }))
 }
 

@@ -7,15 +7,10 @@ import ./model { lit, plain }
 test "the log has each refused move, park or focus with its cause, and nothing else"
     with scenarios {
   rig = each(plain, lit)
-  with_bench_file(rig.file, () => simulate(only: [], () => {
+  with_bench_file(rig.file(), () => simulate(only: [], () => {
     since = checkpoint()
-    var positions = rig.parked, due = List<Text>()
-    for _ in 0..12 {
-      command = rig.any_command()
-      expect rig.ask("student", command) is not none
-      if rig.log_line(edit positions, command) is some(line) { due.push(line) }
-    }
-
-    expect since.log_lines() == due
+    commands = List.filled_by(12, _ => rig.any_command())
+    for command in commands { expect rig.ask("student", command) is not none }
+    expect since.log_lines() == rig.due(commands).log
   }))
 }

@@ -6,7 +6,6 @@ import server/scenarios { close, write_bytes }
 // A bench with three lenses, on a rail that starts at 0. If it's lit, it has an object and a
 // screen.
 pub data Rig {
-  file: Text,
   is_lit: Bool,
   rail_end: Int,
   names: List<Text>,
@@ -16,13 +15,6 @@ pub data Rig {
 }
 
 pub const plain = Rig {
-  file: """
-    \{"travel_min_um": 0, "travel_max_um": 100, "clearance_um": 4, "lenses": [
-      \{"name": "a", "focal_length_um": 20, "width_um": 4, "park_um": 10},
-      \{"name": "b", "focal_length_um": 10, "width_um": 8, "park_um": 50},
-      \{"name": "c", "focal_length_um": -10, "width_um": 2, "park_um": 90}
-    ]}
-    """,
   is_lit: false,
   rail_end: 100,
   names: ["a", "b", "c"],
@@ -32,15 +24,6 @@ pub const plain = Rig {
 }
 
 pub const lit = Rig {
-  file: """
-    \{"travel_min_um": 0, "travel_max_um": 200, "clearance_um": 4,
-      "object": \{"width_um": 2, "park_um": 10}, "screen": \{"width_um": 6, "park_um": 190},
-      "lenses": [
-        \{"name": "a", "focal_length_um": 20, "width_um": 4, "park_um": 40},
-        \{"name": "b", "focal_length_um": -20, "width_um": 8, "park_um": 70},
-        \{"name": "c", "focal_length_um": 30, "width_um": 2, "park_um": 110}
-      ]}
-    """,
   is_lit: true,
   rail_end: 200,
   names: ["object", "a", "b", "c", "screen"],
@@ -51,6 +34,25 @@ pub const lit = Rig {
 
 const clearance = 4
 
+// Returns the bench file that describes this rig to the server.
+pub fn Rig.file(self) -> Text {
+  carriages = List.filled_by(@names.size, i => {
+    "\"width_um\": {2 * @half_widths[i]}, \"park_um\": {@parked[i]}"
+  })
+
+  lenses = List.filled_by(3, lens => {
+    i = if @is_lit { lens + 1 } else { lens }
+    "\{\"name\": \"{@names[i]}\", \"focal_length_um\": {@focal_lengths[lens]}, {carriages[i]}}"
+  })
+
+  var fields = "\"travel_min_um\": 0, \"travel_max_um\": {@rail_end}, \"clearance_um\": {clearance}"
+  if @is_lit {
+    fields.add(", \"object\": \{{carriages[0]}}, \"screen\": \{{carriages[4]}}")
+  }
+
+  "\{{fields}, \"lenses\": [{lenses.join(", ")}]}"
+}
+
 pub type Command =
   | layout
   | park
@@ -58,78 +60,94 @@ pub type Command =
   | focus
   | move(carriage: Int, target: Int)
 
-pub fn Rig.line(self, command: Command) -> Text {
-  match command {
-    :layout => "layout\n"
-    :park => "park\n"
-    :park_one(carriage) => "park {@names[carriage]}\n"
-    :focus => "focus\n"
-    :move(carriage, target) => "move {@names[carriage]} {target}\n"
-  }
-}
+pub type Outcome =
+  | ok
+  | blocked(target: Int, blocker: Int)
+  | off_rail(target: Int)
+  | no_real_image(reason: Text)
+  | no_screen
 
-// Carries out a command on the model, and returns the reply that's due.
-pub fn Rig.reply(self, edit positions: List<Int>, command: Command) -> Text {
-  var status = "ok"
-  match command {
-    :layout => {}
-    :park => positions = @parked
-    :park_one(carriage) => status = @move(edit positions, carriage, @parked[carriage])
-    :focus => status = @focus(edit positions)
-    :move(carriage, target) => status = @move(edit positions, carriage, target)
+// What a run of commands is due, starting from the parked bench. `layout` is the reply to a
+// `layout` that follows them.
+pub data Due { replies: List<Text>, log: List<Text>, layout: Text }
+
+pub fn Rig.due(self, commands: [Command]) -> Due {
+  var positions = @parked, replies = List<Text>(), log = List<Text>()
+  for command in commands {
+    outcome = @carry_out(edit positions, command)
+    replies.push(@reply(outcome, positions))
+    if @log_line(command, outcome) is some(line) { log.push(line) }
   }
 
-  layout = List.filled_by(positions.size, i => "{@names[i]}={positions[i]}").join(" ")
-  if not @is_lit { return "{status} | {layout} | image {@image(positions)}\n" }
-  images = "image {@image(positions[1..4])} | object-image {@object_image(positions)}"
-  "{status} | {layout} | {images}\n"
+  Due { replies, log, layout: @reply(:ok, positions) }
 }
 
-// Carries out a command on the model, and returns the line that the log is due, if any.
-pub fn Rig.log_line(self, edit positions: List<Int>, command: Command) -> Text? {
-  reply = @reply(edit positions, command)
-  words = reply.words().list()
-  cause = match words {
-    ["refused", "blocked-by", blocker, ..] => "blocked_by=\"{blocker}\""
-    ["refused", "outside-travel", ..] => "outside_travel=0..{@rail_end}"
-    ["refused", "no-real-image", ..] => {
-      reason = if words.has("virtual") { "virtual" } else { "infinity" }
-      return "info: focus refused no_real_image={reason}"
+pub fn Rig.carry_out(self, edit positions: List<Int>, command: Command) -> Outcome {
+  match command {
+    :layout => :ok
+    :park => {
+      positions = @parked
+      :ok
     }
-    else => return none
-  }
-
-  match command {
-    :move(carriage, target) =>
-      "info: move refused lens=\"{@names[carriage]}\" target_um={target} {cause}"
-    :park_one(carriage) =>
-      "info: park refused lens=\"{@names[carriage]}\" target_um={@parked[carriage]} {cause}"
-    else => "info: focus refused target_um={words[words.size - 4]} {cause}"
+    :park_one(carriage) => @move(edit positions, carriage, @parked[carriage])
+    :focus => @focus(edit positions)
+    :move(carriage, target) => @move(edit positions, carriage, target)
   }
 }
 
 // Slides the carriage a micrometre at a time, and gives up if it meets any other.
-fn Rig.move(self, edit positions: List<Int>, carriage: Int, target: Int) -> Text {
+fn Rig.move(self, edit positions: List<Int>, carriage: Int, target: Int) -> Outcome {
   var at = positions[carriage]
   while at != target {
     at += (target - at).sign()
     for other, other_at in positions {
       gap = (at - other_at).abs() - @half_widths[carriage] - @half_widths[other]
-      if other != carriage and gap <= clearance { return "refused blocked-by {@names[other]}" }
+      if other != carriage and gap <= clearance { return :blocked(target, other) }
     }
   }
 
-  if target < 0 or target > @rail_end { return "refused outside-travel 0 {@rail_end}" }
+  if target < 0 or target > @rail_end { return :off_rail(target) }
   positions[carriage] = target
-  "ok"
+  :ok
 }
 
-// Does what a student would: reads the image's position from a reply, and moves the screen there.
-fn Rig.focus(self, edit positions: List<Int>) -> Text {
-  if not @is_lit { return "error no-screen" }
-  image = @object_image(positions)
-  [target, "real", ..] = image.words().list() else return "refused no-real-image"
-  @move(edit positions, 4, target.to_int() else panic("the model's numbers are small"))
+fn Rig.focus(self, edit positions: List<Int>) -> Outcome {
+  if not @is_lit { return :no_screen }
+  image = @object_image(positions) else return :no_real_image("infinity")
+  if image.is_real { @move(edit positions, 4, image.position) } else { :no_real_image("virtual") }
+}
+
+// `positions` are those from just after the command.
+pub fn Rig.reply(self, outcome: Outcome, positions: [Int]) -> Text {
+  status = match outcome {
+    :ok => "ok"
+    :blocked(_, blocker) => "refused blocked-by {@names[blocker]}"
+    :off_rail(_) => "refused outside-travel 0 {@rail_end}"
+    :no_real_image(_) => "refused no-real-image"
+    :no_screen => "error no-screen"
+  }
+
+  layout = List.filled_by(positions.size, i => "{@names[i]}={positions[i]}").join(" ")
+  if not @is_lit { return "{status} | {layout} | image {@image(positions)}\n" }
+  object_image = @object_image(positions)?.words() else "infinity"
+  "{status} | {layout} | image {@image(positions[1..4])} | object-image {object_image}\n"
+}
+
+// Returns none if the log is due no line.
+fn Rig.log_line(self, command: Command, outcome: Outcome) -> Text? {
+  cause = match outcome {
+    :ok | :no_screen => return none
+    :blocked(target, blocker) => "target_um={target} blocked_by=\"{@names[blocker]}\""
+    :off_rail(target) => "target_um={target} outside_travel=0..{@rail_end}"
+    :no_real_image(reason) => "no_real_image={reason}"
+  }
+
+  match command {
+    :layout | :park => panic("these are never refused")
+    :move(carriage, _) => "info: move refused lens=\"{@names[carriage]}\" {cause}"
+    :park_one(carriage) => "info: park refused lens=\"{@names[carriage]}\" {cause}"
+    :focus => "info: focus refused {cause}"
+  }
 }
 
 // Follows the light's vergence, `top / bottom`, which each lens raises by its power.
@@ -144,9 +162,18 @@ pub fn Rig.image(self, lenses: [Int]) -> Text {
   if top == 0 { "infinity" } else { "{rounded(lenses[2] * top + bottom, top)}" }
 }
 
-// Draws two rays from the object's tip to the last lens, and finds where they meet again. Each is a
-// height and a slope, in units so small that nothing is rounded.
-fn Rig.object_image(self, positions: [Int]) -> Text {
+data ObjectImage { position: Int, is_real: Bool, is_upright: Bool, thousandths: Int }
+
+fn ObjectImage.words(self) -> Text {
+  kind = if @is_real { "real" } else { "virtual" }
+  way_up = if @is_upright { "upright" } else { "inverted" }
+  "{@position} {kind} {way_up} {@thousandths / 1000}.{(@thousandths % 1000).zero_pad(3)}"
+}
+
+// Draws two rays from the object's tip to the last lens, and finds where they meet again, or
+// returns none if they're parallel. Each is a height and a slope, in units so small that nothing is
+// rounded.
+fn Rig.object_image(self, positions: [Int]) -> ObjectImage? {
   tip = @focal_lengths[0] * @focal_lengths[1] * @focal_lengths[2]
   var rays = [(tip, 0), (tip, tip)]
   for edit ray in rays {
@@ -158,13 +185,14 @@ fn Rig.object_image(self, positions: [Int]) -> Text {
 
   // They meet at `apart / closing` past the last lens.
   (apart, closing) = (rays[1].0 - rays[0].0, rays[0].1 - rays[1].1)
-  if closing == 0 { return "infinity" }
+  if closing == 0 { return none }
   height = rays[0].0 * closing + rays[0].1 * apart  // times closing
-  kind = if apart * closing >= 0 { "real" } else { "virtual" }
-  way_up = if height.sign() == (tip * closing).sign() { "upright" } else { "inverted" }
-  size = rounded(1000 * height, tip * closing).abs()
-  position = rounded(positions[3] * closing + apart, closing)
-  "{position} {kind} {way_up} {size / 1000}.{(size % 1000).zero_pad(3)}"
+  ObjectImage {
+    position: rounded(positions[3] * closing + apart, closing),
+    is_real: apart * closing >= 0,
+    is_upright: height.sign() == (tip * closing).sign(),
+    thousandths: rounded(1000 * height, tip * closing).abs(),
+  }
 }
 
 fn rounded(top: Int, bottom: Int) -> Int {
@@ -179,6 +207,16 @@ pub fn Rig.any_command(self) -> Command {
     2..=7 => :move(Sim.below(@names.size), 10 * Sim.below(@rail_end / 10 + 3) - 10)
     8 | 9 => :park_one(Sim.below(@names.size))
     else => :focus
+  }
+}
+
+pub fn Rig.line(self, command: Command) -> Text {
+  match command {
+    :layout => "layout\n"
+    :park => "park\n"
+    :park_one(carriage) => "park {@names[carriage]}\n"
+    :focus => "focus\n"
+    :move(carriage, target) => "move {@names[carriage]} {target}\n"
   }
 }
 

@@ -122,15 +122,10 @@ test "with the carriages bunched at either end, each parks or is refused as the 
   })
 
   commands.push(:park_one(each(0..count)))
-  with_bench_file(rig.file, () => {
+  with_bench_file(rig.file(), () => {
     since = checkpoint()
-    var positions = rig.parked, due = List<Text>()
-    for command in commands {
-      var before = copy positions
-      if rig.log_line(edit before, command) is some(line) { due.push(line) }
-      expect rig.ask("student", command) == rig.reply(edit positions, command)
-    }
-
-    expect since.log_lines() == due
+    due = rig.due(commands)
+    for i, command in commands { expect rig.ask("student", command) == due.replies[i] }
+    expect since.log_lines() == due.log
   })
 }
