@@ -1,16 +1,16 @@
 #!/usr/bin/env python3
 """Students whose replies have backed up keep a full server's places for a minute, and no longer.
 
-Run it in an empty folder, with the built server's path in PROGRAM and a free port in PORT.
+Run it with the built server's path in PROGRAM and a free port in PORT.
 """
 import sys
 import time
 from pathlib import Path
 
 sys.path.insert(0, str(Path(__file__).resolve().parent.parent / "test"))
-from lab import ROOM, back_up_replies, is_turned_away, seat, small_server
+from lab import MAX_FILES, ROOM, back_up_replies, is_turned_away, seat, serving
 
-with small_server():
+with serving(max_files=MAX_FILES):
     students = seat(ROOM)
     start = time.monotonic()
     back_up_replies(students)

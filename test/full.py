@@ -5,7 +5,7 @@ import time
 from contextlib import closing, suppress
 from itertools import cycle, islice
 
-from lab import COMMAND, FULL, MAX_FILES, PARKED, Student, ended, fill, small_server
+from lab import FULL, MAX_FILES, PARKED, Student, ended, fill, serving
 
 # What a connection may send before it's left open, with none of its replies read.
 HABITS = [b"", b"\n", b"move a", b"layout\n", b"layout\nmove a", b"layout\n" * 5000, b"junk\n"]
@@ -72,27 +72,27 @@ def check_shared_address(room):
         assert student.ask(b"layout\n") == PARKED
 
 
-def check_port_in_use():
+def check_port_in_use(server):
     """A second server would be a second bench, so it mustn't share the first one's address."""
-    assert subprocess.run(COMMAND, capture_output=True, timeout=30).returncode == 1
+    assert subprocess.run(server.args, capture_output=True, timeout=30).returncode == 1
 
 
-with small_server():
+with serving(max_files=MAX_FILES) as server:
     students = fill()
     room = len(students)
     check_turned_away(students)
     check_place_is_given_up(students, goodbye=b"")
-    check_port_in_use()
+    check_port_in_use(server)
 
 # A student who's partway through a line is told why, and that line isn't carried out.
-with small_server():
+with serving(max_files=MAX_FILES):
     students = fill()
     for student in students:
         student.socket.sendall(b"move a 500")
     check_place_is_given_up(students, goodbye=FULL)
 
-with small_server():
+with serving(max_files=MAX_FILES):
     check_one_machine_harms_no_other()
 
-with small_server():
+with serving(max_files=MAX_FILES):
     check_shared_address(room)

@@ -1,7 +1,7 @@
-"""A small server and its students, for the scripts that fill it.
+"""What the scripts share: how to start the built server, and the students who fill a small one.
 
-A low limit on open files makes that quick. Each machine in the lab is played by a loopback address
-of its own, which needs Linux.
+A low limit on open files makes a server quick to fill. Each machine in the lab is played by a
+loopback address of its own, which needs Linux.
 """
 import json
 import os
@@ -9,34 +9,47 @@ import resource
 import select
 import socket
 import subprocess
+import tempfile
 from contextlib import contextmanager, suppress
 from itertools import cycle
 
 PORT = int(os.environ["PORT"])
-COMMAND = [os.environ["PROGRAM"], "--listen", f"127.0.0.1:{PORT}", "--bench", "bench.json"]
 MAX_FILES = 64
 ROOM = 40  # the places that the server has with that many files
 MACHINES = cycle(f"127.0.1.{i}" for i in range(1, 255))
+LENS = {"name": "a", "focal_length_um": 50, "width_um": 10, "park_um": 100}
+ONE_LENS = {"travel_min_um": 0, "travel_max_um": 999, "clearance_um": 5, "lenses": [LENS]}
 PARKED = b"ok | a=100 | image 150\n"
 FULL = b"error server-full\n"
-LENS = {"name": "a", "focal_length_um": 50, "width_um": 10, "park_um": 100}
-BENCH = {"travel_min_um": 0, "travel_max_um": 999, "clearance_um": 5, "lenses": [LENS]}
 
 
 @contextmanager
-def small_server():
-    def limit_files():
-        resource.setrlimit(resource.RLIMIT_NOFILE, (MAX_FILES, MAX_FILES))
+def serving(bench=ONE_LENS, log=None, max_files=None):
+    """Yields the server's process once it's listening, and kills it afterwards."""
 
-    with open("bench.json", "w") as file:
-        json.dump(BENCH, file)
-    server = subprocess.Popen(COMMAND, stdout=subprocess.PIPE, text=True, preexec_fn=limit_files)
-    try:
-        assert server.stdout.readline() == f"listening on 127.0.0.1:{PORT}\n"
-        yield
-    finally:
-        server.kill()
-        server.wait()
+    def limit_files():
+        if max_files:
+            resource.setrlimit(resource.RLIMIT_NOFILE, (max_files, max_files))
+
+    with tempfile.NamedTemporaryFile("w", suffix=".json") as file:
+        json.dump(bench, file)
+        file.flush()
+        command = [os.environ["PROGRAM"], "--listen", f"127.0.0.1:{PORT}", "--bench", file.name]
+        server = subprocess.Popen(
+            command, stdout=subprocess.PIPE, stderr=log, text=True, preexec_fn=limit_files
+        )
+        try:
+            assert server.stdout.readline() == f"listening on 127.0.0.1:{PORT}\n"
+            yield server
+        finally:
+            server.kill()
+            server.wait()
+
+
+def stop(server):
+    """Tells the server to stop, which it has to do cleanly."""
+    server.terminate()
+    assert server.wait(timeout=20) == 0
 
 
 class Student:

@@ -3,17 +3,14 @@
 
 Every reply is checked against the thin lens equation, in exact fractions.
 """
-import json
-import os
 import socket
-import subprocess
 import time
 from concurrent.futures import ThreadPoolExecutor
-from contextlib import contextmanager
 from fractions import Fraction
 from functools import lru_cache
 
-PORT = int(os.environ["PORT"])
+from lab import PORT, serving, stop
+
 LOWEST, HIGHEST = -(2**63), 2**63 - 1
 NAMES = [f"lens-{i}".ljust(32, "x") for i in range(100)]
 FOCAL_LENGTHS = [LOWEST + i if i % 3 == 0 else HIGHEST - i for i in range(100)]
@@ -191,35 +188,26 @@ def microscope():
     return Bench(focal_lengths, [*parked, HIGHEST], width=1, clearance=0)
 
 
-@contextmanager
-def serving(bench):
-    with open("bench.json", "w") as file:
-        json.dump(bench.file(), file)
-    command = [os.environ["PROGRAM"], "--listen", f"127.0.0.1:{PORT}", "--bench", "bench.json"]
-    server = subprocess.Popen(command, stdout=subprocess.PIPE, text=True)
-    try:
-        assert server.stdout.readline() == f"listening on 127.0.0.1:{PORT}\n"
-        yield bench
-        server.terminate()
-        assert server.wait(timeout=20) == 0
-    finally:
-        server.kill()
-
-
-with serving(Bench(FOCAL_LENGTHS, PARKED)) as plain:
+plain = Bench(FOCAL_LENGTHS, PARKED)
+with serving(plain.file()) as server:
     check_extremes(plain)
     check_crowd(plain)
     check_crowd_parking(plain)
     check_flood(plain, "layout", ("ok", PARKED))
     check_unfinished_file(plain)
+    stop(server)
 
 # The last lens is strong enough to put a real image on the rail.
-with serving(Bench([*FOCAL_LENGTHS[:-1], 2**58], (-51 * 2**57, *PARKED, 50 * 2**57))) as lit:
+lit = Bench([*FOCAL_LENGTHS[:-1], 2**58], (-51 * 2**57, *PARKED, 50 * 2**57))
+with serving(lit.file()) as server:
     check_extremes(lit)
     check_crowd(lit)
     check_crowd_parking(lit)
     check_crowd_focusing(lit)
     check_flood(lit, "focus", ("ok", focused(lit, lit.parked)))
+    stop(server)
 
-with serving(microscope()) as far:
+far = microscope()
+with serving(far.file()) as server:
     assert Student(far).ask("focus") == (f"refused outside-travel {LOWEST} {HIGHEST}", far.parked)
+    stop(server)

@@ -1,6 +1,5 @@
 #!/usr/bin/env python3
 """Floods the built server with refused moves, while its log is read late or never."""
-import json
 import os
 import pty
 import re
@@ -8,25 +7,13 @@ import socket
 import subprocess
 import time
 from concurrent.futures import ThreadPoolExecutor
-from contextlib import contextmanager
 
-PORT = int(os.environ["PORT"])
-COMMAND = [os.environ["PROGRAM"], "--listen", f"127.0.0.1:{PORT}", "--bench", "bench.json"]
+from lab import PORT, serving, stop
+
 COUNT = 50_000
 REFUSED = b"refused outside-travel 0 999 | a=100 | image 150\n"
 LOGGED = re.compile(r'info: move refused lens="a" target_um=-(\d+) outside_travel=0\.\.999\n')
 LOST = re.compile(r"\((\d+) lines weren't written: .*\)\n")
-
-
-@contextmanager
-def serving(log):
-    server = subprocess.Popen(COMMAND, stdout=subprocess.PIPE, stderr=log, text=True)
-    try:
-        assert server.stdout.readline() == f"listening on 127.0.0.1:{PORT}\n"
-        yield server
-    finally:
-        server.kill()
-        server.wait()
 
 
 def refuse(numbers):
@@ -63,16 +50,15 @@ def tally(log):
 
 
 def check_file():
-    with open("log", "w") as file, serving(file) as server:
+    with open("log", "w") as file, serving(log=file) as server:
         flood()
-        server.terminate()
-        assert server.wait(timeout=30) == 0
+        stop(server)
     with open("log") as file:
         assert tally(file) == (COUNT, 0)
 
 
 def check_pipe_read_as_server_stops():
-    with serving(subprocess.PIPE) as server:
+    with serving(log=subprocess.PIPE) as server:
         flood()
         server.terminate()
         logged, lost = tally(server.stderr)
@@ -82,7 +68,7 @@ def check_pipe_read_as_server_stops():
 
 def check_pipe_read_while_server_runs():
     """The log picks up again, and says what it lost before its next line."""
-    with ThreadPoolExecutor() as pool, serving(subprocess.PIPE) as server:
+    with ThreadPoolExecutor() as pool, serving(log=subprocess.PIPE) as server:
         flood()
         reading = pool.submit(server.stderr.readlines)
         time.sleep(3)
@@ -95,23 +81,18 @@ def check_pipe_read_while_server_runs():
 
 def check_never_read(reader, writer):
     """Nor does such a log keep the server from stopping."""
-    with serving(writer) as server:
+    with serving(log=writer) as server:
         flood()
-        server.terminate()
-        assert server.wait(timeout=30) == 0
+        stop(server)
     os.close(reader)
     os.close(writer)
 
 
 def check_reader_gone():
-    with serving(subprocess.PIPE) as server:
+    with serving(log=subprocess.PIPE) as server:
         server.stderr.close()
         flood()
 
-
-with open("bench.json", "w") as file:
-    lens = {"name": "a", "focal_length_um": 50, "width_um": 10, "park_um": 100}
-    json.dump({"travel_min_um": 0, "travel_max_um": 999, "clearance_um": 5, "lenses": [lens]}, file)
 
 check_file()
 check_pipe_read_as_server_stops()

@@ -2,8 +2,8 @@
 """Checks README.md's account of who keeps a place on a full server, and who gets one."""
 import time
 
-from lab import FULL, PARKED, ROOM, Student, back_up_replies, ended, is_turned_away, seat
-from lab import small_server
+from lab import FULL, MAX_FILES, PARKED, ROOM, Student, back_up_replies, ended, is_turned_away
+from lab import seat, serving
 
 
 def check_new_connections(count, sent):
@@ -80,7 +80,7 @@ def check_class_that_comes_late():
 
 
 for count, sent in [(3, b""), (4, b""), (4, b"lay"), (ROOM, b"")]:
-    with small_server():
+    with serving(max_files=MAX_FILES):
         check_new_connections(count, sent)
 
 for check in [
@@ -90,5 +90,5 @@ for check in [
     check_crowded_address,
     check_class_that_comes_late,
 ]:
-    with small_server():
+    with serving(max_files=MAX_FILES):
         check()
