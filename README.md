@@ -170,7 +170,7 @@ Checked at run time, as the server starts: the limits on the number of lenses, a
 Only tested:
 - That the whole server's replies fit a serial order, since that also depends on the mailbox, and on the server's starting just one bench. Four simulated students act at once, on a bench with an object and a screen and on one without, while some hang up early or the server shuts down, and their replies are checked against an independent model.
 - Reading the bench file, refusing one that's wrong or past those limits, and naming the carriage at fault.
-- When a connection is closed, and what it's told then: the four hours, the two one-minute limits, what's left of an unfinished line, a line that's too long, who keeps a place on a full server and who gets one (test/places.py, and slow/backed_up.py, which is run by hand), and one machine that hoards connections (test/full.py). The proofs don't rule out a stray message as a connection ends, or a crash in the loop that reads its lines and sends its replies.
+- When a connection is closed, and what it's told then: the four hours, the two one-minute limits, what's left of an unfinished line, a line that's too long, who keeps a place on a full server and who gets one (test/places.py, test/idle.py, and slow/backed_up.py, which is run by hand), and one machine that hoards connections (test/addresses.py). The proofs don't rule out a stray message as a connection ends, or a crash in the loop that reads its lines and sends its replies.
 - That an HTTP request moves nothing, and what reply it may get.
 - The log, including that one which is read late says how many lines it lost, and that students get their replies while nobody reads it (test/log.py).
 - Shutting down, and the largest benches under a hundred clients and a flood (test/largest.py). The scripts need Python 3, and those that fill the server need Linux.

@@ -8,9 +8,10 @@ import time
 from pathlib import Path
 
 sys.path.insert(0, str(Path(__file__).resolve().parent.parent / "test"))
-from lab import MAX_FILES, ROOM, back_up_replies, is_turned_away, seat, serving
+from lab import ROOM, back_up_replies, is_turned_away, on_small_server, seat
 
-with serving(max_files=MAX_FILES):
+
+def check_places_are_kept_for_a_minute():
     students = seat(ROOM)
     start = time.monotonic()
     back_up_replies(students)
@@ -18,3 +19,6 @@ with serving(max_files=MAX_FILES):
         assert time.monotonic() - start < 75, "newcomers are still kept out"
         time.sleep(1)
     assert time.monotonic() - start > 55, "a student lost their place early"
+
+
+on_small_server(check_places_are_kept_for_a_minute)

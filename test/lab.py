@@ -52,6 +52,12 @@ def stop(server):
     assert server.wait(timeout=20) == 0
 
 
+def on_small_server(check, *arguments):
+    """Runs a check on a new server that has ROOM places."""
+    with serving(max_files=MAX_FILES):
+        check(*arguments)
+
+
 class Student:
     """Sits at a machine of their own, unless one is given."""
 
@@ -67,20 +73,6 @@ class Student:
     def close(self):
         self.replies.close()
         self.socket.close()
-
-
-def fill():
-    """Returns the students who got in before the first one was turned away."""
-    students = []
-    for _ in range(MAX_FILES):
-        student = Student()
-        reply = student.ask(b"layout\n")
-        if reply == FULL:
-            assert len(students) >= MAX_FILES // 2, len(students)
-            return students
-        assert reply == PARKED, reply
-        students.append(student)
-    raise AssertionError("nobody was turned away")
 
 
 def ended(students):
