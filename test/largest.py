@@ -104,34 +104,28 @@ def check_extremes(bench):
     assert student.ask("park") == ("ok", parked)
 
 
+def check_turns(bench, commands, before, after):
+    """The commands are sent at once, and each takes a different carriage from its place in `before`
+    to its place in `after`. So the nth to be carried out has to show n of them there."""
+    students = [Student(bench) for _ in commands]
+    for student, command in zip(students, commands):
+        student.send(command)
+    arrivals = []
+    for carriage, student in enumerate(students):
+        status, positions = student.receive()
+        assert status == "ok" and positions[carriage] == after[carriage]
+        assert all(position in places for position, *places in zip(positions, before, after))
+        arrivals.append({i for i, position in enumerate(positions) if position == after[i]})
+    arrivals.sort(key=len)
+    assert all(earlier < later for earlier, later in zip(arrivals, arrivals[1:]))
+
+
 def check_crowd(bench):
-    """Each student nudges a different carriage, so the nth move's reply has to show n nudges."""
-    students, parked = [Student(bench) for _ in bench.names], bench.parked
-    for student, name, position in zip(students, bench.names, parked):
-        student.send(f"move {name} {position + 1}")
-    nudged = []
-    for carriage, student in enumerate(students):
-        status, positions = student.receive()
-        assert status == "ok" and positions[carriage] == parked[carriage] + 1
-        nudged.append({i for i in range(len(parked)) if positions[i] != parked[i]})
-    nudged.sort(key=len)
-    assert all(earlier < later for earlier, later in zip(nudged, nudged[1:]))
-
-
-def check_crowd_parking(bench):
-    """Each student parks a different nudged carriage, so each reply shows one more parked."""
-    students, parked = [Student(bench) for _ in bench.names], bench.parked
-    for student, name, position in zip(students, bench.names, parked):
-        assert student.ask(f"move {name} {position + 1}")[0] == "ok"
-    for student, name in zip(students, bench.names):
-        student.send(f"park {name}")
-    back = []
-    for carriage, student in enumerate(students):
-        status, positions = student.receive()
-        assert status == "ok" and positions[carriage] == parked[carriage]
-        back.append({i for i in range(len(parked)) if positions[i] == parked[i]})
-    back.sort(key=len)
-    assert all(earlier < later for earlier, later in zip(back, back[1:]))
+    """Each student nudges a different carriage, and then each parks theirs."""
+    nudged = [position + 1 for position in bench.parked]
+    moves = [f"move {name} {position}" for name, position in zip(bench.names, nudged)]
+    check_turns(bench, moves, bench.parked, nudged)
+    check_turns(bench, [f"park {name}" for name in bench.names], nudged, bench.parked)
 
 
 def check_flood(bench, command, reply):
@@ -192,7 +186,6 @@ plain = Bench(FOCAL_LENGTHS, PARKED)
 with serving(plain.file()) as server:
     check_extremes(plain)
     check_crowd(plain)
-    check_crowd_parking(plain)
     check_flood(plain, "layout", ("ok", PARKED))
     check_unfinished_file(plain)
     stop(server)
@@ -202,7 +195,6 @@ lit = Bench([*FOCAL_LENGTHS[:-1], 2**58], (-51 * 2**57, *PARKED, 50 * 2**57))
 with serving(lit.file()) as server:
     check_extremes(lit)
     check_crowd(lit)
-    check_crowd_parking(lit)
     check_crowd_focusing(lit)
     check_flood(lit, "focus", ("ok", focused(lit, lit.parked)))
     stop(server)
