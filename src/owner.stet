@@ -5,7 +5,7 @@ import ./bench { Bench, Refusal }
 import ./optics { Image }
 
 pub type Request = layout | park | park_one(name: Text) | focus | move(name: Text, target: Int)
-pub type Outcome = done | refused(Refusal) | no_real_image | unknown_lens | no_screen
+pub type Outcome = done | refused(Refusal) | no_real_image | unknown_carriage | no_screen
 
 // `bench` is a copy from just after the request, and all that a reply shows has to come from it.
 // No other module can make or change an Answer.
@@ -41,12 +41,12 @@ spec fn is_right_answer(before: Bench, request: Request, answer: Answer) -> Bool
     :layout => answer.outcome is :done and after == before
     :park => answer.outcome is :done and after.positions == before.setup.parked_positions()
     :park_one(name) => match before.find(name) {
-      none => answer.outcome is :unknown_lens and after == before
+      none => answer.outcome is :unknown_carriage and after == before
       some(index) => is_right_move(before, index, before.setup.carriage(index).park_um, answer)
     }
     :focus => is_right_focus(before, answer.outcome, after)
     :move(name, target) => match before.find(name) {
-      none => answer.outcome is :unknown_lens and after == before
+      none => answer.outcome is :unknown_carriage and after == before
       some(index) => is_right_move(before, index, target, answer)
     }
   }
@@ -60,7 +60,7 @@ spec fn is_right_move(before: Bench, index: Int, target: Int, answer: Answer) ->
       and every i, position in answer.bench.positions {
         position == if i == index { target } else { before.positions[i] }
       }
-    :no_real_image | :unknown_lens | :no_screen => false
+    :no_real_image | :unknown_carriage | :no_screen => false
   }
 }
 
@@ -83,7 +83,7 @@ spec fn is_right_focus(before: Bench, outcome: Outcome, after: Bench) -> Bool {
         and every i, position in after.positions {
           position == if i == screen { target } else { before.positions[i] }
         }
-      :unknown_lens | :no_screen => false
+      :unknown_carriage | :no_screen => false
     }
   }
 }
@@ -103,7 +103,7 @@ fn carry_out(edit bench: Bench, request: Request) -> Outcome {
     :park_one(name) => park_one(edit bench, name)
     :focus => focus(edit bench)
     :move(name, target) => {
-      index = bench.find(name) else return :unknown_lens
+      index = bench.find(name) else return :unknown_carriage
       move_or_log(edit bench, index, target, "move refused")
     }
   }
@@ -127,7 +127,7 @@ fn park_one(edit bench: Bench, name: Str) -> Outcome {
 
   claim result is not :refused(:outside_travel)
 
-  index = bench.find(name) else return :unknown_lens
+  index = bench.find(name) else return :unknown_carriage
   move_or_log(edit bench, index, bench.setup.carriage(index).park_um, "park refused")
 }
 

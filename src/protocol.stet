@@ -17,7 +17,7 @@ pub fn parse_request(line: [u8]) -> Request? {
     ["park"] => :park
     ["park", name] => :park_one(name)
     ["focus"] => :focus
-    ["move", lens, target] => :move(lens, try target.to_int())
+    ["move", name, target] => :move(name, try target.to_int())
     else => none
   }
 }
@@ -30,8 +30,8 @@ pub spec fn is_line_for(request: Request, line: [u8]) -> Bool {
     :park => words.size == 1 and words[0] == "park"
     :park_one(name) => words.size == 2 and words[0] == "park" and words[1] == name
     :focus => words.size == 1 and words[0] == "focus"
-    :move(lens, target) =>
-      words.size == 3 and words[0] == "move" and words[1] == lens and parsed_int(words[2]) == target
+    :move(name, target) =>
+      words.size == 3 and words[0] == "move" and words[1] == name and parsed_int(words[2]) == target
   }
 }
 
@@ -62,7 +62,7 @@ fn format_outcome(answer: Answer) -> Text {
     :refused(:outside_travel) =>
       "refused outside-travel {setup.travel_min_um} {setup.travel_max_um}"
     :no_real_image => "refused no-real-image"
-    :unknown_lens => "error unknown-lens"
+    :unknown_carriage => "error unknown-lens"
     :no_screen => "error no-screen"
   }
 }
@@ -125,7 +125,7 @@ spec fn outcome_words(answer: Answer) -> [u8] {
       + " "
       + signed_decimal(setup.travel_max_um)
     :no_real_image => "refused no-real-image"
-    :unknown_lens => "error unknown-lens"
+    :unknown_carriage => "error unknown-lens"
     :no_screen => "error no-screen"
   }
 }

@@ -16,7 +16,12 @@ pub const options: listener.Options = listener.Options {
   // This applies once three quarters of the places are taken, so that one machine can't fill the
   // server. A class that shares an address gets more than 8 only until then.
   max_per_address: 8,
+  // This is ample to answer the commands that have arrived, and keeps a student who has stopped
+  // reading from holding up a restart for any longer.
   shutdown_timeout: 4s,
+  // The listener works out how many places there are from these two. A connection opens no file
+  // besides its socket. One that floods the largest bench and reads nothing holds about 113 KB,
+  // mostly in unsent replies. With a lower figure, memory could run out before the places did.
   files_per_connection: 0,
   memory_per_connection: 128 << 10,
 }
@@ -50,7 +55,7 @@ pub fn handle_connection(edit connection: Connection) {
   }
 
   // No line gets a second reply, even as the connection ends.
-  claim before Connection.send { Connection.send.calls.size == lines_begun() - 1 }
+  claim before Connection.send { Connection.send.calls.size == replies_due() - 1 }
 
   // A student who closes their sending side partway through a line is told, and nobody else is.
   claim is_line_unfinished() == Connection.send(bytes: "error unfinished-line\n") called
@@ -58,7 +63,7 @@ pub fn handle_connection(edit connection: Connection) {
   // It only hangs up once it has refused a bad or unfinished line, or when the listener or the
   // mailbox fails.
   claim if succeeds {
-    (is_last_line_bad() or is_line_unfinished()) and Connection.send.calls.size == lines_begun()
+    (is_last_line_bad() or is_line_unfinished()) and Connection.send.calls.size == replies_due()
   }
 
   claim if fails {
@@ -96,7 +101,10 @@ spec fn lines_read() -> Int {
   Connection.read_line.calls.count(call => call.result is some(line) and not line.trim().is_empty())
 }
 
-spec fn lines_begun() -> Int {
+// How many replies handle_connection owes so far: one for each line that was read, and one if the
+// student closed their sending side partway through another. A line that ends in any other way,
+// such as by being too long, is left to send_goodbye.
+spec fn replies_due() -> Int {
   lines_read() + if is_line_unfinished() { 1 } else { 0 }
 }
 
