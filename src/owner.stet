@@ -3,14 +3,24 @@ import logging
 import server/mailbox
 import ./bench { Bench, Refusal }
 import ./optics { Image }
+import ./setup { Setup }
 
 pub type Request = layout | park | park_one(name: Text) | focus | move(name: Text, target: Int)
-pub type Outcome = done | refused(Refusal) | no_real_image | unknown_carriage | no_screen
+
+// A refusal's `target` is none only for a focus on an image that's too far off for 64 bits.
+pub type Outcome =
+  | done
+  | refused(refusal: Refusal, target: Int?)
+  | no_real_image(UnrealImage)
+  | unknown_carriage
+  | no_screen
+
+pub type UnrealImage = infinity | virtual
 
 // `bench` is a copy from just after the request, and all that a reply shows has to come from it.
 // No other module can make or change an Answer.
 pub type Answer { pub readonly outcome: Outcome, pub readonly bench: Bench }
-  claim if @outcome is :refused(:blocked_by(blocker)) { 0 <= blocker < @bench.positions.size }
+  claim if @outcome is :refused(:blocked_by(blocker), _) { 0 <= blocker < @bench.positions.size }
 
 pub shared port Requests = mailbox.Mailbox<Request, Answer>
 
@@ -44,7 +54,7 @@ spec fn is_right_answer(before: Bench, request: Request, answer: Answer) -> Bool
       none => answer.outcome is :unknown_carriage and after == before
       some(index) => is_right_move(before, index, before.setup.carriage(index).park_um, answer)
     }
-    :focus => is_right_focus(before, answer.outcome, after)
+    :focus => is_right_focus(before, answer)
     :move(name, target) => match before.find(name) {
       none => answer.outcome is :unknown_carriage and after == before
       some(index) => is_right_move(before, index, target, answer)
@@ -55,41 +65,40 @@ spec fn is_right_answer(before: Bench, request: Request, answer: Answer) -> Bool
 // Whether `answer` is what the rules say about sending carriage `index` to `target`.
 spec fn is_right_move(before: Bench, index: Int, target: Int, answer: Answer) -> Bool {
   match answer.outcome {
-    :refused(refusal) => before.is_right_verdict(index, target, refusal) and answer.bench == before
+    :refused(refusal, _) =>
+      before.is_right_verdict(index, target, refusal) and answer.bench == before
     :done => before.is_right_verdict(index, target, none)
       and every i, position in answer.bench.positions {
         position == if i == index { target } else { before.positions[i] }
       }
-    :no_real_image | :unknown_carriage | :no_screen => false
+    :no_real_image(_) | :unknown_carriage | :no_screen => false
   }
 }
 
-// Whether `outcome` and `after` are what the rules say about a focus, however far off the image is.
-spec fn is_right_focus(before: Bench, outcome: Outcome, after: Bench) -> Bool {
+// Whether `answer` is what the rules say about a focus, however far off the image is.
+spec fn is_right_focus(before: Bench, answer: Answer) -> Bool {
   (object, screen) = (before.positions[0], before.positions.size - 1)
-  if before.setup.screen is none { return outcome is :no_screen and after == before }
+  if before.setup.screen is none {
+    return answer.outcome is :no_screen and answer.bench == before
+  }
+
   if optics.leaves_parallel(object, before.train()) {
-    return outcome is :no_real_image and after == before
+    return answer.outcome is :no_real_image(:infinity) and answer.bench == before
   }
 
   any image: Image {
-    target = image.position.value()
-    optics.is_object_image(object, before.train(), image) and match outcome {
-      :no_real_image => not image.is_real and after == before
-      :refused(refusal) =>
-        image.is_real and before.is_right_verdict(screen, target, refusal) and after == before
-      :done => image.is_real
-        and before.is_right_verdict(screen, target, none)
-        and every i, position in after.positions {
-          position == if i == screen { target } else { before.positions[i] }
-        }
-      :unknown_carriage | :no_screen => false
-    }
+    optics.is_object_image(object, before.train(), image)
+      and if image.is_real {
+        is_right_move(before, screen, image.position.value(), answer)
+      } else {
+        answer.outcome is :no_real_image(:virtual) and answer.bench == before
+      }
   }
 }
 
 fn answer(edit bench: Bench, request: Request) -> Answer {
   outcome = carry_out(edit bench, request)
+  log_if_refused(bench.setup, request, outcome)
   Answer { outcome, bench }
 }
 
@@ -104,7 +113,7 @@ fn carry_out(edit bench: Bench, request: Request) -> Outcome {
     :focus => focus(edit bench)
     :move(name, target) => {
       index = bench.find(name) else return :unknown_carriage
-      move_or_log(edit bench, index, target, "move refused")
+      move(edit bench, index, target)
     }
   }
 }
@@ -125,27 +134,14 @@ fn park_one(edit bench: Bench, name: Str) -> Outcome {
     if carriage.name == name and position == carriage.park_um { result is :done }
   }
 
-  claim result is not :refused(:outside_travel)
+  claim result is not :refused(:outside_travel, _)
 
   index = bench.find(name) else return :unknown_carriage
-  move_or_log(edit bench, index, bench.setup.carriage(index).park_um, "park refused")
-}
-
-// Moves a carriage, or logs `message` with the reason that it can't go there.
-fn move_or_log(edit bench: Bench, index: Int, target: Int, message: LogLine) -> Outcome {
-  require 0 <= index < bench.positions.size
-
-  refusal = bench.move(index, target) else return :done
-  logging.info(message, [
-    ("lens", "{bench.setup.carriage(index).name}"),
-    ("target_um", "{target}"),
-    cause(bench, refusal),
-  ])
-  :refused(refusal)
+  move(edit bench, index, bench.setup.carriage(index).park_um)
 }
 
 fn focus(edit bench: Bench) -> Outcome {
-  claim is_right_focus(old bench, result, bench)
+  claim is_right_focus(old bench, Answer { outcome: result, bench })
 
   // Whatever the image, a student's focus never disturbs the lenses or the object.
   claim bench.train() == (old bench).train()
@@ -153,31 +149,44 @@ fn focus(edit bench: Bench) -> Outcome {
 
   screen = bench.screen_index() else return :no_screen
   object = bench.object_position() else panic("a bench with a screen has an object")
-  image = optics.object_image(object, bench.train()) else return no_real_image("infinity")
-  if not image.is_real { return no_real_image("virtual") }
+  image = optics.object_image(object, bench.train()) else return :no_real_image(:infinity)
+  if not image.is_real { return :no_real_image(:virtual) }
 
   // A real image is never behind the last lens. So one that's beyond 64 bits is past the screen and
   // the end of the rail, with nothing in the way.
-  target = image.position.to_int() else {
-    logging.info("focus refused", [cause(bench, :outside_travel)])
-    return :refused(:outside_travel)
-  }
-
-  refusal = bench.move(screen, target) else return :done
-  logging.info("focus refused", [("target_um", "{target}"), cause(bench, refusal)])
-  :refused(refusal)
+  target = image.position.to_int() else return :refused(:outside_travel, none)
+  move(edit bench, screen, target)
 }
 
-fn no_real_image(reason: LogLine) -> Outcome {
-  logging.info("focus refused", [("no_real_image", reason)])
-  :no_real_image
+fn move(edit bench: Bench, index: Int, target: Int) -> Outcome {
+  require 0 <= index < bench.positions.size
+
+  refusal = bench.move(index, target) else return :done
+  :refused(refusal, target)
 }
 
-// Returns the log's field for a refusal.
-fn cause(bench: Bench, refusal: Refusal) -> (LogLine, LogLine) {
-  match refusal {
-    :blocked_by(blocker) => ("blocked_by", "{bench.setup.carriage(blocker).name}")
-    :outside_travel =>
-      ("outside_travel", "{bench.setup.travel_min_um}..{bench.setup.travel_max_um}")
+// The line gives any carriage that the student named, then any target, and then the cause.
+fn log_if_refused(setup: Setup, request: Request, outcome: Outcome) {
+  cause: (LogLine, LogLine) = match outcome {
+    :done | :unknown_carriage | :no_screen => return
+    :refused(:blocked_by(blocker), _) => ("blocked_by", "{setup.carriage(blocker).name}")
+    :refused(:outside_travel, _) =>
+      ("outside_travel", "{setup.travel_min_um}..{setup.travel_max_um}")
+    :no_real_image(:infinity) => ("no_real_image", "infinity")
+    :no_real_image(:virtual) => ("no_real_image", "virtual")
   }
+
+  var fields = List<(LogLine, LogLine)>()
+  fields.reserve(3)
+  if request is :move(name, _) | :park_one(name) { fields.push(("lens", "{name}")) }
+  if outcome is :refused(_, some(target)) { fields.push(("target_um", "{target}")) }
+  fields.push(cause)
+  message: LogLine = match request {
+    :move(_, _) => "move refused"
+    :park_one(_) => "park refused"
+    :focus => "focus refused"
+    :layout | :park => panic("these are never refused")
+  }
+
+  logging.info(message, fields)
 }

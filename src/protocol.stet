@@ -58,10 +58,10 @@ fn format_outcome(answer: Answer) -> Text {
   setup = answer.bench.setup
   match answer.outcome {
     :done => "ok"
-    :refused(:blocked_by(blocker)) => "refused blocked-by {setup.carriage(blocker).name}"
-    :refused(:outside_travel) =>
+    :refused(:blocked_by(blocker), _) => "refused blocked-by {setup.carriage(blocker).name}"
+    :refused(:outside_travel, _) =>
       "refused outside-travel {setup.travel_min_um} {setup.travel_max_um}"
-    :no_real_image => "refused no-real-image"
+    :no_real_image(_) => "refused no-real-image"
     :unknown_carriage => "error unknown-lens"
     :no_screen => "error no-screen"
   }
@@ -119,12 +119,12 @@ spec fn outcome_words(answer: Answer) -> [u8] {
   setup = answer.bench.setup
   match answer.outcome {
     :done => "ok"
-    :refused(:blocked_by(blocker)) => "refused blocked-by " + setup.carriage(blocker).name
-    :refused(:outside_travel) => "refused outside-travel "
+    :refused(:blocked_by(blocker), _) => "refused blocked-by " + setup.carriage(blocker).name
+    :refused(:outside_travel, _) => "refused outside-travel "
       + signed_decimal(setup.travel_min_um)
       + " "
       + signed_decimal(setup.travel_max_um)
-    :no_real_image => "refused no-real-image"
+    :no_real_image(_) => "refused no-real-image"
     :unknown_carriage => "error unknown-lens"
     :no_screen => "error no-screen"
   }
