@@ -47,27 +47,34 @@ spec fn Bench.would_hit(self, index: Int, target: Int, other: Int) -> Bool {
     }
 }
 
-// `is_lens` is false if the fault is the object's or the screen's.
+// The carriage that an error is about.
+pub type Culprit = object | lens(Text) | screen
+
+Culprit is Shown {
+  fn text(self) -> LogLine {
+    match self {
+      :object => "the object"
+      :lens(name) => "lens {name}"
+      :screen => "the screen"
+    }
+  }
+}
+
 pub type SetupError =
   | repeated_name(Text)
   | reserved_name(Text)
-  | parked_outside_travel(name: Text, is_lens: Bool)
-  | parked_too_close(lower: Text, upper: Text, is_lens: Bool)
+  | parked_outside_travel(Culprit)
+  | parked_too_close(culprit: Culprit, neighbour: Text)
 
 pub SetupError is Shown {
   fn text(self) -> LogLine {
     match self {
       :repeated_name(name) => "more than one lens is named {name}"
       :reserved_name(name) => "a lens can't be named {name}, since the {name} has that name"
-      :parked_outside_travel(name, is_lens) =>
-        "{title(name, is_lens)} parks outside the travel limits"
-      :parked_too_close(lower, upper, is_lens) => "{title(upper, is_lens)} has to park past {lower}, with more than the clearance between their carriages"
+      :parked_outside_travel(culprit) => "{culprit} parks outside the travel limits"
+      :parked_too_close(culprit, neighbour) => "{culprit} has to park past {neighbour}, with more than the clearance between their carriages"
     }
   }
-}
-
-fn title(name: Str, is_lens: Bool) -> LogLine {
-  if is_lens { "lens {name}" } else { "the {name}" }
 }
 
 // Returns a bench with every carriage parked.
@@ -76,31 +83,59 @@ pub fn Bench.new(setup: Setup) -> Bench fails SetupError {
   claim succeeds == (has_distinct_names(setup) and is_safe(setup, parked))
   claim if succeeds { result.setup == setup and result.positions == parked }
 
+  // If there are several faults, the order of these checks decides which one is reported.
   positions = setup.parked_positions()
-  for index, position in positions {
+  for index in 0..positions.size {
     invariant every i in 0..index {
       every earlier in 0..i { setup.carriage(earlier).name != setup.carriage(i).name }
     }
 
-    (name, is_lens) = (setup.carriage(index).name, setup.is_lens(index))
-    for earlier in 0..index {
-      invariant every i in 0..earlier { setup.carriage(i).name != name }
-
-      if setup.carriage(earlier).name != name { continue }
-      if is_lens and setup.is_lens(earlier) { fail SetupError.repeated_name(name) }
-      fail SetupError.reserved_name(name)
-    }
-
-    if not is_within_travel(setup, position) {
-      fail SetupError.parked_outside_travel(name, is_lens)
-    }
-
-    if index > 0 and not clears_next(setup, index - 1, positions[index - 1], position) {
-      fail SetupError.parked_too_close(setup.carriage(index - 1).name, name, is_lens)
-    }
+    check_name(setup, index)
+    check_travel(setup, index)
+    check_clearance(setup, index)
   }
 
   Bench { setup, positions }
+}
+
+// Fails if a carriage that's lower on the rail has the same name.
+fn check_name(setup: Setup, index: Int) {
+  require 0 <= index < setup.carriage_count()
+
+  name = setup.carriage(index).name
+  for earlier in 0..index {
+    invariant every i in 0..earlier { setup.carriage(i).name != name }
+
+    if setup.carriage(earlier).name != name { continue }
+    if setup.is_lens(index) and setup.is_lens(earlier) { fail SetupError.repeated_name(name) }
+    fail SetupError.reserved_name(name)
+  }
+}
+
+fn check_travel(setup: Setup, index: Int) {
+  require 0 <= index < setup.carriage_count()
+
+  if not is_within_travel(setup, setup.carriage(index).park_um) {
+    fail SetupError.parked_outside_travel(culprit_at(setup, index))
+  }
+}
+
+// Fails unless the carriage parks clear of the one below it.
+fn check_clearance(setup: Setup, index: Int) {
+  require 0 <= index < setup.carriage_count()
+
+  if index == 0 { return }
+  below = setup.carriage(index - 1)
+  if not clears_next(setup, index - 1, below.park_um, setup.carriage(index).park_um) {
+    fail SetupError.parked_too_close(culprit_at(setup, index), below.name)
+  }
+}
+
+fn culprit_at(setup: Setup, index: Int) -> Culprit {
+  require 0 <= index < setup.carriage_count()
+
+  if setup.is_lens(index) { return :lens(setup.carriage(index).name) }
+  if index == 0 { :object } else { :screen }
 }
 
 // Returns the index of the carriage with this name.

@@ -9,12 +9,12 @@ test "two lenses can't share a name" {
 }
 
 test "a lens can't park outside the travel limits" {
-  expect Bench.new(rail([lens("a", each(-1, 1001))])) fails :parked_outside_travel("a", true)
+  expect Bench.new(rail([lens("a", each(-1, 1001))])) fails :parked_outside_travel(:lens("a"))
 }
 
 test "lenses can't park out of order, or within the clearance" {
   lenses = [lens("a", 100), lens("b", each(0, 100, 115))]
-  expect Bench.new(rail(lenses)) fails :parked_too_close("a", "b", true)
+  expect Bench.new(rail(lenses)) fails :parked_too_close(culprit: :lens("b"), neighbour: "a")
 }
 
 test "a setup's error names the lenses at fault, wherever they are on the rail" {
@@ -22,8 +22,8 @@ test "a setup's error names the lenses at fault, wherever they are on the rail" 
   at = each(1..4)
   (lower, name) = (lenses[at - 1], lenses[at].name)
   (faulty, error) = each(
-    (lens(name, lower.park_um + 15), SetupError.parked_too_close(lower.name, name, true)),
-    (lens(name, 1001), SetupError.parked_outside_travel(name, true)),
+    (lens(name, lower.park_um + 15), SetupError.parked_too_close(:lens(name), lower.name)),
+    (lens(name, 1001), SetupError.parked_outside_travel(:lens(name))),
     (lens(lower.name, lenses[at].park_um), SetupError.repeated_name(lower.name)),
   )
   var setup = rail(lenses)
