@@ -1,17 +1,33 @@
 # Shared motor bench server
 
-A TCP server that lets several students move the lenses on one optical rail at once. It refuses a move that would make carriages collide, and replies with every lens's position and the image plane of the whole train. A bench may also have a lit object, and a screen to catch its image on.
+A teaching optics lab has one long bench, with lenses on carriages along a single rail. This server lets a whole class move those lenses at once, each student from their own computer. It refuses a move that would make carriages collide, and replies with every lens's position and the image plane of the whole train. A bench may also have a lit object, and a screen to catch its image on.
+
+The bench is a model in the server's memory, on which a move takes no time. The rules for moving and the optics are proved, while the network and the log are mostly just tested. [A later section](#whats-proved-and-whats-only-tested) says exactly which is which.
 
 ## Running it
+
+You need the Stet compiler, `stet`. From this folder, build the server, and start it with the sample bench:
 
     stet build
     tmp/main --listen 127.0.0.1:9000 --bench bench.json
 
-There's no sign-in, so anyone who can reach the address can move lenses. The bench is a model in the server's memory, on which a move takes no time, and every carriage starts parked.
+Once it prints `listening on 127.0.0.1:9000`, connect from a second terminal. Any TCP client will do, such as `nc 127.0.0.1 9000`. This one needs only bash:
+
+    bash -c 'exec 3<>/dev/tcp/127.0.0.1/9000
+      while read -rp "> " line; do [ "$line" ] && echo "$line" >&3 && head -n 1 <&3; done'
+
+Type a command at its prompt, and the server replies:
+
+    > move eyepiece 300000
+    ok | objective=100000 eyepiece=300000 | image 333333
+
+The eyepiece is now 300 mm along the rail, and the two lenses bring parallel light to a focus at about 333 mm. Ctrl-D leaves that client, and Ctrl-C stops the server.
+
+For a class, listen on an address that the students' computers can reach. There's no sign-in, so anyone who can reach it can move lenses. Every carriage starts parked, and the positions are lost when the server stops, as it does if you close its terminal.
 
 ## For students
 
-Connect with any TCP client, and send one command on each line: `layout`, `move NAME POSITION`, `park`, `park NAME` or `focus`. Every command needs its newline, even the last in a file. A position is that of a carriage's centre, in whole micrometres. With the sample bench.json:
+Send one command on each line: `layout`, `move NAME POSITION`, `park`, `park NAME` or `focus`. Every command needs its newline, even the last in a file. A position is that of a carriage's centre, in whole micrometres. With the sample bench.json, freshly parked:
 
     > layout
     ok | objective=100000 eyepiece=200000 | image 240000
@@ -146,35 +162,83 @@ That count includes any of the server's other messages. A server that's told to 
 
 A terminal that stops taking output, as after Ctrl-S, holds everyone up for about half a second, and then its lines are dropped and counted too. That wait may be longer if the terminal belongs to another user.
 
-## What's proved, and what's tested
+## What's proved, and what's only tested
 
-Proved, for every bench and every `move` whose target fits in 64 bits:
-- The carriages of the object, the lenses and the screen keep that order, stay within the travel limits, and have more than the clearance between them. Once a bench file has been read, it's accepted exactly when its parked layout is like that and its names differ.
-- A move is refused exactly when it would hit another carriage or leave the limits. If it would hit one, the refusal names the neighbour that's in the way.
-- A refused move changes nothing, and an accepted one puts the named carriage at its target and moves no other. `park` alone puts each at its parking place, wherever they are.
-- `park NAME` is accepted or refused exactly as a move of that carriage to its parking place would be, and never moves another. It's accepted if the carriage is already there, and is never refused for the travel limits. An unknown name changes nothing.
-- The image plane is the thin lens equation's, rounded to the nearest micrometre with a tie going to the even one, and is infinity exactly when the train is afocal.
-- The object's image has the position, the way up and the magnification that the thin lens equation gives, with each number rounded once. It's real exactly when it's at or past the last lens, and is infinity exactly when the object's light leaves parallel.
-- A `focus` is accepted exactly when there's a screen, the image is real, and the screen may move to its rounded position, however far off that is. Then the screen is there, and nothing else has moved. Any other `focus` changes nothing, and its reply gives the right cause.
-- A line is read as the command that it spells, and is a bad command only if it spells none, or its position doesn't fit in 64 bits.
-- The bench carries out commands one at a time. Each starts from the layout that the one before it left.
-- The reply to a command is one line. It says whether the command was accepted, or why not. Then it gives every carriage's position from just after that command, and the image plane and any object's image for those same positions.
-- While a connection lasts, each of its commands goes to the bench once, and gets one reply before the next is read. A command that's refused, or names an unknown lens, gets its reply like any other, and isn't a reason to hang up.
-- If a student closes their sending side, and the listener is left with part of a line that isn't blank, `error unfinished-line` is sent once, after the earlier replies. That line never goes to the bench.
-- Checking the parked layout, parsing a command, carrying it out and wording its reply can't crash, unless memory runs out, the big-number library runs out of stack, or whatever writes the log crashes.
+A rule that's *proved* has been shown by the compiler to hold for every input. One that's *only tested* has been tried on examples, many of them random, and could still fail on another.
 
-The proofs stop at Stet's libraries. They trust the mailbox to take each command to the bench and bring the right answer back, and they take the big-number library's own claims as given. The listener, which moves a connection's bytes, may end it at any point, so it isn't proved that a reply arrives.
+### Proved
 
-Checked at run time, as the server starts: the limits on the number of lenses, and on each name, focal length, width and clearance, and that a screen comes with an object.
+These hold for every bench, and for every `move` whose target fits in 64 bits, which is up to about 9 billion kilometres either way.
 
-Only tested:
-- That the whole server's replies fit a serial order, since that also depends on the mailbox, and on the server's starting just one bench. Four simulated students act at once, on a bench with an object and a screen and on one without, while some hang up early or the server shuts down, and their replies are checked against an independent model.
-- Reading the bench file, refusing one that's wrong or past those limits, and naming the carriage at fault.
-- When a connection is closed, and what it's told then: the four hours, the two one-minute limits, what's left of an unfinished line, a line that's too long, who keeps a place on a full server and who gets one (test/places.py, test/idle.py, and slow/backed_up.py, which is run by hand), and one machine that hoards connections (test/addresses.py). The proofs don't rule out a stray message as a connection ends, or a crash in the loop that reads its lines and sends its replies.
-- That an HTTP request moves nothing, and what reply it may get.
-- The log, including that one which is read late says how many lines it lost, and that students get their replies while nobody reads it (test/log.py).
-- Shutting down, and the largest benches under a hundred clients and a flood (test/largest.py). The scripts need Python 3, and those that fill the server need Linux.
+**Carriages don't collide.**
+- The object, the lenses and the screen keep their order along the rail. Their carriages stay within the travel limits, with more than the clearance between them.
+- Once a bench file has been read, it's accepted exactly when its parked carriages obey that rule and have different names.
+
+**A command does what it says, or nothing.**
+- A `move` is refused exactly when the carriage would hit another or leave the travel limits. If it would hit one, the refusal names the neighbour that's in the way.
+- An accepted `move` puts that carriage at its target, and moves no other. A refused one changes nothing.
+- `park` puts every carriage at its parking place, wherever they are.
+- `park NAME` is accepted or refused exactly as a move to that carriage's parking place would be, and never moves another. It's accepted if the carriage is already there, and is never refused for the travel limits.
+- `focus` is accepted exactly when there's a screen, the object's image is real, and the screen may move to the image's rounded position, however far off that is. Then the screen is there, and nothing else has moved. Any other `focus` changes nothing, and its reply gives the right cause.
+- A command that names an unknown carriage changes nothing.
+
+**The optics are exact.**
+- The image plane is the one that the thin lens equation gives, to the nearest micrometre, with a tie going to the even one. It's `infinity` exactly when the train is afocal.
+- The object's image has the position, the way up and the magnification that the same equation gives, and each number is rounded only once. It's real exactly when it's at or past the last lens, and `infinity` exactly when the object's light leaves parallel.
+
+**Each command gets its own answer.**
+- A line is read as the command that it spells. It's a bad command only if it spells none, or its position doesn't fit in 64 bits.
+- The bench carries out one command at a time, and each starts from the layout that the one before it left.
+- A reply is one line, which says whether the command was accepted, or why not. It gives every carriage's position from just after that command, and the images for those same positions.
+- While a connection lasts, each of its commands is passed to the bench once, and gets one reply before the next is read. The server doesn't hang up because a command was refused, or named an unknown carriage.
+- If a student closes their sending side, and the server is left holding part of a line that isn't blank, it sends `error unfinished-line` once, after the earlier replies. That line never reaches the bench.
+
+**The server's own calculations don't crash.** That covers checking the parked layout, parsing a command, carrying it out and wording its reply. It doesn't cover running out of memory, a crash in whatever writes the log, or the library for large numbers running out of stack.
+
+### What the proofs take on trust
+
+The proofs stop where Stet's libraries begin. Three of those matter most.
+
+- The first is a queue, which Stet calls a *mailbox*. It's trusted to take each student's command to the bench and bring the right answer back, without getting stuck.
+- The second, the *listener*, accepts connections and sends and receives their bytes. It may end a connection at any point, so it isn't proved that a reply arrives.
+- The third does arithmetic on numbers of any size. What it claims about its own answers is taken as given.
+
+### Checked each time the server starts
+
+The server checks the limits on the number of lenses, and on each name, focal length, width and clearance. It also checks that a screen comes with an object.
+
+### Only tested
+
+- **The whole server's replies are ones that the students could have got by taking turns.** That also depends on the mailbox, and on the server's starting just one bench. In the tests, four simulated students act at once, on a bench with an object and a screen and on one without, while some hang up early or the server shuts down. Their replies are compared with a separate model of the bench.
+- **The bench file is read correctly.** One that's wrong or past the limits is refused, and the message names the carriage at fault.
+- **A connection is closed at the right time, and with the right message.** That covers the four hours, the two one-minute limits, what's left of an unfinished line, and a line that's too long. The proofs don't rule out a stray message as a connection ends, or a crash in the code that reads its lines and sends its replies.
+- **A full server gives out its places as [described above](#when-the-server-is-full),** even when one machine hoards connections.
+- **An HTTP request moves nothing,** and gets no reply but those [described above](#connections).
+- **The log has the right lines.** One that's read late says how many it lost, and students get their replies while nobody reads it.
+- **The server shuts down cleanly,** and copes with the largest benches under a hundred clients and a flood of commands.
+
+## Running the proofs and the tests
+
+Run these from this folder. A change has to pass the first two. The third takes just over a minute, so it's run by hand, and exits with 0 if it passes. The scripts need Python 3, and those that fill the server need Linux.
+
+    stet prove --thorough
+    stet test --thorough --scripts
+    stet build && PROGRAM=tmp/main PORT=9001 slow/backed_up.py
+
+While you work, a plain `stet test` takes a few seconds, and leaves out the scripts.
+
+| Where | What it tests |
+|-|-|
+| src/bench.tests, src/optics.tests | The rules for moving, and the optics, without a server |
+| src/scenarios/ | The whole server on a simulated network and clock, with a file for each topic: `startup`, `commands`, `moving`, `parking`, `imaging`, `concurrency`, `endings`, `http` and `log`. `readme` plays every transcript on this page. They share `lab`, `benches` and `model` |
+| test/places.py, test/idle.py, test/addresses.py | The built server when it's full: who gets a place, who counts as idle, and what one address may hold |
+| test/log.py | A log that's read late or never |
+| test/largest.py | The largest benches, with a crowd and a flood |
+| test/second_server.py | That a second server can't share the first one's address |
+| slow/backed_up.py | That students who read no replies keep a full server's places for a minute, and no longer |
+
+The scripts start the server through test/lab.py.
 
 ## The code
 
-In src/, setup.stet is the bench file, bench.stet has the rules for moving, and optics.stet traces the ray. owner.stet is the one task that holds the bench, talk.stet serves a connection, and protocol.stet has the text. proofs/ holds what the prover saved from its longer searches. [NOTES.md](NOTES.md) lists the rules.
+In src/, main.stet starts the server, setup.stet describes the bench file, bench.stet has the rules for moving, and optics.stet traces the ray. owner.stet is the one task that holds the bench, talk.stet serves a connection, and protocol.stet has the text of commands and replies. The proved rules are the `claim` lines in those files, and proofs/ holds what the prover saved from its longer searches. [NOTES.md](NOTES.md) lists the rules that must always hold, and a few smaller ones that this page leaves out.
