@@ -23,7 +23,8 @@ These are the ones that neither SPEC.md nor README.md gives.
 - Tabs separate words as spaces do, a line may end in CR LF, and a position may have a plus sign or leading zeros.
 - An unfinished line of 257 bytes isn't yet too long, since its last byte could begin a CR LF. So it gets `error unfinished-line`, or nothing if it's blank. From 258 bytes it gets just `error line-too-long`.
 - A refusal is logged as `move refused`, `park refused` or `focus refused`. The first two give the carriage, as `lens=`, then the target and the cause. A `focus` gives its cause, after its target if it has one that fits in 64 bits.
-- An `error` reply, such as `error no-screen` or `error unfinished-line`, isn't a refusal, and isn't logged.
+- An `error` reply, such as `error no-screen` or `error unfinished-line`, isn't a refusal, and isn't logged. Nor is an accepted command, and no refusal's line says who sent it.
+- A server that's told to stop says nothing to students, gives them under 4 seconds to take their replies, and exits with 0. One that can't listen, as when another has its address, exits with 1.
 - A lens may be named `object` if the bench has no object, and `screen` if it has no screen. It's then an ordinary lens, which `focus` never moves.
 - A bench file may leave out `object` or `screen`, but is refused if either is `null`.
 - If several carriages in a bench file are at fault, the message is about the first along the rail, and a clash of names counts against the later of the two. For one carriage, its name comes first, then the travel limits, and then the clearance.
