@@ -185,7 +185,7 @@ fn log_if_refused(setup: Setup, request: Request, outcome: Outcome) {
     :move(_, _) => "move refused"
     :park_one(_) => "park refused"
     :focus => "focus refused"
-    :layout | :park => panic("these are never refused")
+    :layout | :park => panic("these are never refused")  // The claims in `serve` prove it.
   }
 
   logging.info(message, fields)
